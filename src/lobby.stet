@@ -1,0 +1,69 @@
+// The state that all connections share: the rooms, and an outbox for each player. A change runs on
+// a draft, so if it fails or panics, the state stays as it was and the other connections carry on.
+import shared_state { SharedState, Table, Tx, Visitor }
+import tasks
+import ./room { Message, Name, PlayerId, Room }
+
+const max_outbox_size = 64 << 10  // A player who falls further behind than this is disconnected.
+const output_added = tasks.Notify.new()
+
+pub shared port Shared = SharedState<Lobby>
+
+// What a player has yet to be sent. If `is_last` is set, their connection ends after that.
+pub data Outbox { text: Text = "", is_last: Bool = false }
+
+// Where to find a player who has joined.
+pub data Ticket { room: Name, player: PlayerId }
+
+// A room lasts only while somebody is in it, so the limit on connections limits both tables.
+pub type Lobby {
+  rooms: Table<Text, Room> = Table(),
+  outboxes: Table<PlayerId, Outbox> = Table(),
+  players_joined: Int = 0,
+}
+
+fn Lobby.visit_tables(edit self, edit visitor: Visitor) {
+  @rooms.visit(edit visitor)
+  @outboxes.visit(edit visitor)
+}
+
+pub fn new() -> SharedState<Lobby> { shared_state.new(Lobby {}, Lobby.visit_tables) }
+
+// Woken whenever something is added to the player's outbox.
+pub fn output_for(player: PlayerId) -> tasks.Notify { output_added.derive(player.number) }
+
+pub fn Lobby.has_output(self, player: PlayerId) -> Bool { @outboxes.at(player).text != "" }
+
+pub fn Lobby.take_outbox(edit self, player: PlayerId) -> Outbox {
+  replace(edit @outboxes.at_to_edit(player), Outbox {})
+}
+
+fn Outbox.add(edit self, text: Str) {
+  if @is_last { return }
+  @is_last = @text.size + text.size >= max_outbox_size
+  @text.add(if @is_last { "! You fell too far behind. Goodbye.\n" } else { "{text}\n" })
+}
+
+// Moves a room's messages to its players' outboxes.
+fn Lobby.deliver(edit self, edit tx: Tx, room_name: Str) {
+  for Message { to, text } in @rooms.at_to_edit(room_name).take_messages() {
+    @outboxes.at_to_edit(to).add(text)
+    tx.wake_all(output_for(to))
+  }
+}
+
+pub fn Lobby.join(edit self, edit tx: Tx, room_name: Name, name: Name) -> Ticket {
+  @players_joined += 1
+  player = PlayerId { number: @players_joined }
+  @rooms.get_or_insert(room_name, Room()).join(player, name)
+  @outboxes.put(player, Outbox {})
+  @deliver(edit tx, room_name)
+  Ticket { room: room_name, player }
+}
+
+pub fn Lobby.leave(edit self, edit tx: Tx, ticket: Ticket) {
+  @rooms.at_to_edit(ticket.room).leave(ticket.player)
+  @deliver(edit tx, ticket.room)
+  @outboxes.remove(ticket.player)
+  if @rooms.at(ticket.room).is_empty() { @rooms.remove(ticket.room) }
+}

@@ -1,0 +1,66 @@
+// These tests run the real main on a simulated network and clock, so a wait takes no time and a
+// race can be repeated.
+import tasks
+import server/scenarios { checkpoint, close, send_sigterm, write_bytes }
+
+fn with_server(scenario: fn()) {
+  scenarios.run(main, settings: ["--listen", "127.0.0.1:8090"], scenario)
+}
+
+// Sends text on the named connection, which stays open, and returns what arrives within a second.
+fn send(connection: Str, text: Str) -> Text {
+  write_bytes(connection, text, 1s).bytes().utf8_lossy()
+}
+
+fn receive(connection: Str) -> Text { send(connection, "") }
+
+test "players see who comes and goes in their own room" with scenarios {
+  with_server(() => {
+    expect receive("ann").starts_with("Welcome to Ants on Elastic!")
+    expect send("ann", "\r\nJOIN Ann\r\n").starts_with("ann joins. Here now: ann.\n")
+    expect send("cy", "join cy attic\n").contains("cy joins. Here now: cy.\n")
+    _ = send("bob", "join bob\n")
+    expect receive("ann") == "bob joins. Here now: ann, bob.\n"
+    expect send("bob", "quit\n") == "Goodbye.\n"
+    expect receive("ann") == "bob leaves.\n"
+    expect receive("cy") == ""
+  })
+}
+
+test "a name is free again once its connection drops" with scenarios {
+  with_server(() => {
+    _ = send("first", "join ann\n")
+    expect send("second", "join ann\n").contains("! That name is taken")
+    close("first")
+    _ = receive("second")
+    expect send("second", "join ann\n").starts_with("ann joins. Here now: ann.\n")
+  })
+}
+
+test "a first line that isn't a join closes the connection" with scenarios {
+  with_server(() => {
+    line = each("hello", "join", "join a b c", "join a\u{1b}[2J", "join abcdefghijklm")
+    reply = write_bytes("a", "{line}\njoin ann\n", 1s)
+    expect reply.bytes().ends_with("each up to 12 letters or digits. Goodbye.\n")
+    expect reply.is_closed()
+  })
+}
+
+test "of six who join at once, five get a seat" with scenarios {
+  with_server(() => {
+    replies = simulate(only: [], () => tasks.map_index(6, i => send("p{i}", "join p{i}\n")))
+    expect replies.count(reply => reply.contains("! That room is full.")) == 1
+    expect replies.count(reply => reply.contains(" joins. ")) == 5
+  })
+}
+
+test "a shutdown doesn't wait for an idle player" with scenarios {
+  with_server(() => {
+    _ = send("ann", "join ann\n")
+    since = checkpoint()
+    send_sigterm()
+    expect since.exit_codes() == [0]
+    expect checkpoint().at - since.at < 1000
+    expect receive("ann") == "! The server is shutting down. Goodbye.\n"
+  })
+}

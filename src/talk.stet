@@ -1,0 +1,94 @@
+// Handles one connection: it seats the player, reads their lines and sends what's in their outbox.
+import net
+import shared_state
+import tasks
+import server/listener
+import ./lobby { Shared, Ticket }
+import ./room { Name }
+
+const max_line_size = 256
+
+pub const options: listener.Options = listener.Options {
+  max_connections: 2_000,
+  files_per_connection: 0,
+  memory_per_connection: 160 << 10,  // a full outbox, and another that's being sent
+  idle_timeout: 30m,
+  shutdown_timeout: 4s,
+  limits: tasks.Limits { cpu: :per_slice(10s), memory: 4 << 20 },
+}
+
+const welcome =
+  "Welcome to Ants on Elastic! Type: join NAME, or join NAME ROOM for a room of your own.\n"
+
+const how_to_join =
+  "! Begin with join NAME or join NAME ROOM, each up to 12 letters or digits. Goodbye.\n"
+
+// However a connection ends, even in a panic, its Seated is dropped, and the player leaves.
+unique type Seated { ticket: Ticket } cleanup leave(ticket)
+
+fn leave(ticket: Ticket) {
+  shared_state.change(Shared, (state, tx) => state.leave(edit tx, ticket))
+}
+
+pub fn handle_connection(edit connection: listener.Connection) {
+  connection.send(welcome)
+  seated = join_room(edit connection) else return connection.send(how_to_join)
+  player = seated.ticket.player
+  loop {
+    outbox = shared_state.change(Shared, (state, _) => state.take_outbox(player))
+    connection.send(outbox.text)
+    if outbox.is_last { return }
+
+    connection.mark_idle()
+    line = connection.read_line_or(
+      max_line_size,
+      lobby.output_for(player),
+      () => shared_state.read(Shared, state => state.has_output(player)),
+    ) else continue
+
+    if as_text(line).trim() == "quit" { return connection.send("Goodbye.\n") }
+  }
+}
+
+fn as_text(line: [u8]) -> Text { line.utf8_lossy().lower_ascii() }
+
+// Returns none at a line that isn't a join, since the client may be speaking some other protocol.
+fn join_room(edit connection: listener.Connection) -> Seated? {
+  loop {
+    connection.mark_idle()
+    line = as_text(connection.read_line(max_line_size))
+    if line.is_blank() { continue }
+    (name, room_name) = try parse_join(line)
+    ticket = shared_state.change(
+      Shared,
+      (state, tx) => state.join(edit tx, room_name, name),
+    ) catch refusal {
+      connection.send("! {refusal.reason}\n")
+      continue
+    }
+
+    return Seated { ticket }
+  }
+}
+
+// Returns the player's name and the room's.
+fn parse_join(line: Str) -> (Name, Name)? {
+  match line.words().list() {
+    ["join", name] => (try Name.of(name), "main")
+    ["join", name, room_name] => (try Name.of(name), try Name.of(room_name))
+    else => none
+  }
+}
+
+// The listener calls this whenever a connection ends, unless handle_connection returned normally.
+pub fn send_goodbye(socket: net.Conn, reason: listener.EndReason) {
+  text = match reason {
+    :full => "! The server is full. Goodbye.\n"
+    :draining => "! The server is shutting down. Goodbye.\n"
+    :idle => "! You've been silent for too long. Goodbye.\n"
+    :too_long => "! That line is too long. Goodbye.\n"
+    :stopped(_) | :closed | :aborted => return
+  }
+
+  _ = Net.write(socket, text)
+}
