@@ -19,9 +19,14 @@ pub data Spot { rubber: Fraction, ground: Fraction }
 pub data Pin { rubber: Fraction, mark: Mark }
 
 // Why the rope can't be moved that way.
-pub table Snag | reason: Str {
-  too_fine     | "That move is too fine to track exactly. Try another."
-  already_home | "That ant is already home."
+pub table Snag  | reason: Str {
+  too_fine      | "That move is too fine to track exactly. Try another."
+  already_home  | "That ant is already home."
+  pin_there     | "There's already a pin at that mark."
+  no_pin        | "There's no pin at that mark."
+  not_neighbors | "Name two pins that have no other pin between them."
+  fixed_end     | "The rope's ends can't be moved or released."
+  no_room       | "That would pull a pin onto or past the next one. Try a shorter pull."
 }
 
 // Each move returns a new Rope, so one that's refused can't have changed anything.
@@ -56,6 +61,56 @@ pub fn Rope.walked(self, ant: Ant, steps: Steps) -> Rope {
   Rope { pins: @pins, spots }
 }
 
+// Pins down whatever rubber lies over the mark. Nothing moves.
+pub fn Rope.pinned(self, mark: Mark) -> Rope {
+  var at = 0
+  while @pins[at].mark < mark { at += 1 }
+  if @pins[at].mark == mark { fail Snag.pin_there }
+  var pins = @pins
+  pins.insert(at, Pin { rubber: spot_over(@pins, whole(mark)).rubber, mark })
+  @held_by(pins)
+}
+
+// Pulls two neighboring pins apart, each by `pull` unless it's an end of the rope. That squeezes
+// the sections on either side.
+pub fn Rope.stretched(self, left: Mark, right: Mark, pull: Steps) -> Rope {
+  at = @find_pin(left)
+  if @find_pin(right) != at + 1 { fail Snag.not_neighbors }
+  if left == 0 and right == length { fail Snag.fixed_end }
+
+  var pins = @pins
+  if left > 0 {
+    if left - pull <= pins[at - 1].mark { fail Snag.no_room }
+    pins[at].mark = left - pull
+  }
+
+  if right < length {
+    if right + pull >= pins[at + 2].mark { fail Snag.no_room }
+    pins[at + 1].mark = right + pull
+  }
+
+  @held_by(pins)
+}
+
+// Takes a pin out, so that the tension evens out between its neighbors.
+pub fn Rope.released(self, mark: Mark) -> Rope {
+  if mark == 0 or mark == length { fail Snag.fixed_end }
+  var pins = @pins
+  pins.remove(@find_pin(mark))
+  @held_by(pins)
+}
+
+fn Rope.find_pin(self, mark: Mark) -> Int {
+  @pins.find_where(pin => pin.mark == mark) else fail Snag.no_pin
+}
+
+// Returns the rope as other pins would hold it. Each ant rides along on its rubber.
+fn Rope.held_by(self, take pins: List<Pin>) -> Rope {
+  var spots = List<Spot>()
+  for spot in @spots { spots.push(spot_on(pins, spot.rubber)) }
+  Rope { pins, spots }
+}
+
 // The section that ends at `pins[end]`, by each of the two measures.
 fn rubber_span(pins: [Pin], end: Int) -> Span {
   Span { from: pins[end - 1].rubber, to: pins[end].rubber }
@@ -70,5 +125,13 @@ fn spot_over(pins: [Pin], ground: Fraction) -> Spot {
   var end = 1
   while whole(pins[end].mark).is_before(ground) { end += 1 }
   rubber = rescale(ground, ground_span(pins, end), rubber_span(pins, end)) else fail Snag.too_fine
+  Spot { rubber, ground }
+}
+
+// Finds the ground that lies under a bit of rubber.
+fn spot_on(pins: [Pin], rubber: Fraction) -> Spot {
+  var end = 1
+  while pins[end].rubber.is_before(rubber) { end += 1 }
+  ground = rescale(rubber, rubber_span(pins, end), ground_span(pins, end)) else fail Snag.too_fine
   Spot { rubber, ground }
 }
