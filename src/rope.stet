@@ -3,7 +3,9 @@
 // A place on the rope has two measures. Its *ground* is how far it is from the nest right now. Its
 // *rubber* says which bit of the rope it is, as the ground that it would have with no pins in.
 // Between two neighboring pins the tension is even, so there each measure is linear in the other.
-import ./fraction { Fraction, Span, rescale, whole }
+import ./fraction { Fraction, Span, cut_alike, gap, rescale, whole }
+
+part proofs/rope
 
 pub const length = 60  // centimeters of ground from the nest to the sugar
 
@@ -34,6 +36,43 @@ pub type Rope {
   pub readonly pins: List<Pin>,  // from the nest to the sugar, which count as the first and last
   spots: List<Spot>,             // one for each ant
 }
+  claim @spots.size == Ant.all.size
+  claim is_taut(@pins)
+  claim every spot in @spots { lies_on(@pins, spot) }
+
+// The rope runs from the nest to the sugar, and never doubles back.
+pub spec fn is_taut(pins: [Pin]) -> Bool {
+  pins.size >= 2
+    and pins[0] == even_pin(0)
+    and pins[pins.size - 1] == even_pin(length)
+    and every i in 0..pins.size {
+      every j in i + 1..pins.size { comes_before(pins[i], pins[j]) }
+    }
+}
+
+pub spec fn comes_before(a: Pin, b: Pin) -> Bool { a.mark < b.mark and gap(a.rubber, b.rubber) > 0 }
+
+// The spot's rubber is exactly over its ground, with no rounding in either.
+pub spec fn lies_on(pins: [Pin], spot: Spot) -> Bool {
+  any end in 1..pins.size { lies_between(pins[end - 1], pins[end], spot) }
+}
+
+pub spec fn lies_between(left: Pin, right: Pin, spot: Spot) -> Bool {
+  rubber = rubber_span(left, right)
+  ground = ground_span(left, right)
+  rubber.holds(spot.rubber)
+    and ground.holds(spot.ground)
+    and cut_alike(rubber, spot.rubber, ground, spot.ground)
+}
+
+// Every ant stands on the same rubber, and no ant has passed, caught up with or left another.
+pub spec fn Rope.has_only_carried(self, before: Rope) -> Bool {
+  every ant: Ant {
+    @spot(ant).rubber == before.spot(ant).rubber
+      and @is_home(ant) == before.is_home(ant)
+      and every other: Ant { @is_behind(ant, other) == before.is_behind(ant, other) }
+  }
+}
 
 // Returns an evenly stretched rope, with a pin at each third and every ant at `start`.
 pub fn Rope.new(start: Mark) -> Rope {
@@ -55,25 +94,57 @@ pub fn Rope.is_behind(self, ant: Ant, other: Ant) -> Bool {
 
 // Walks an ant toward the sugar, where it stops.
 pub fn Rope.walked(self, ant: Ant, steps: Steps) -> Rope {
+  // The ant covers exactly that much ground, whatever the pins are, unless it reaches the sugar.
+  claim if succeeds {
+    from = @spot(ant).ground
+    to = result.spot(ant).ground
+    to.numerator * from.denominator
+      == min(from.numerator + steps * from.denominator, length * from.denominator) * to.denominator
+  }
+
+  // A walk never loses rubber, so no release can show it to have been a step backward.
+  claim if succeeds { @spot(ant).rubber.is_before(result.spot(ant).rubber) }
+  claim if succeeds { result.pins == @pins }
+  claim if succeeds {
+    every other: Ant {
+      if other != ant { result.spot(other) == @spot(other) }
+    }
+  }
+
+  claim if @is_home(ant) { fails }
+
   if @is_home(ant) { fail Snag.already_home }
   var spots = @spots
   spots[Int(ant)] = spot_over(@pins, @spot(ant).ground.plus_up_to(steps, length))
+  proof measures_agree(@pins, @spot(ant), spots[Int(ant)])
   Rope { pins: @pins, spots }
 }
 
 // Pins down whatever rubber lies over the mark. Nothing moves.
 pub fn Rope.pinned(self, mark: Mark) -> Rope {
+  claim if succeeds { result.has_only_carried(self) }
+
   var at = 0
   while @pins[at].mark < mark { at += 1 }
   if @pins[at].mark == mark { fail Snag.pin_there }
   var pins = @pins
-  pins.insert(at, Pin { rubber: spot_over(@pins, whole(mark)).rubber, mark })
+  spot = spot_over(@pins, whole(mark))
+  prove every i in 0..@pins.size {
+    (gap(@pins[i].rubber, spot.rubber) > 0) == (@pins[i].mark < mark)
+      and (gap(spot.rubber, @pins[i].rubber) > 0) == (mark < @pins[i].mark)
+  } by {
+    pin_agrees(@pins, i, spot)
+  }
+
+  pins.insert(at, Pin { rubber: spot.rubber, mark })
   @held_by(pins)
 }
 
 // Pulls two neighboring pins apart, each by `pull` unless it's an end of the rope. That squeezes
 // the sections on either side.
 pub fn Rope.stretched(self, left: Mark, right: Mark, pull: Steps) -> Rope {
+  claim if succeeds { result.has_only_carried(self) }
+
   at = @find_pin(left)
   if @find_pin(right) != at + 1 { fail Snag.not_neighbors }
   if left == 0 and right == length { fail Snag.fixed_end }
@@ -94,6 +165,8 @@ pub fn Rope.stretched(self, left: Mark, right: Mark, pull: Steps) -> Rope {
 
 // Takes a pin out, so that the tension evens out between its neighbors.
 pub fn Rope.released(self, mark: Mark) -> Rope {
+  claim if succeeds { result.has_only_carried(self) }
+
   if mark == 0 or mark == length { fail Snag.fixed_end }
   var pins = @pins
   pins.remove(@find_pin(mark))
@@ -106,32 +179,66 @@ fn Rope.find_pin(self, mark: Mark) -> Int {
 
 // Returns the rope as other pins would hold it. Each ant rides along on its rubber.
 fn Rope.held_by(self, take pins: List<Pin>) -> Rope {
+  proved require is_taut(pins)
+  claim if succeeds { result.pins == old pins and result.has_only_carried(self) }
+
   var spots = List<Spot>()
-  for spot in @spots { spots.push(spot_on(pins, spot.rubber)) }
-  Rope { pins, spots }
+  for at, spot in @spots {
+    invariant spots.size == at
+    invariant every i in 0..at {
+      spots[i].rubber == @spots[i].rubber and lies_on(pins, spots[i])
+    }
+
+    proof is_within_ends(@pins, spot)
+    spots.push(spot_on(pins, spot.rubber))
+  }
+
+  rope = Rope { pins, spots }
+  proof same_rubber_same_order(self, rope)
+  rope
 }
 
-// The section that ends at `pins[end]`, by each of the two measures.
-fn rubber_span(pins: [Pin], end: Int) -> Span {
-  Span { from: pins[end - 1].rubber, to: pins[end].rubber }
-}
+// The section between two neighboring pins, by each of the two measures.
+fn rubber_span(left: Pin, right: Pin) -> Span { Span { from: left.rubber, to: right.rubber } }
 
-fn ground_span(pins: [Pin], end: Int) -> Span {
-  Span { from: whole(pins[end - 1].mark), to: whole(pins[end].mark) }
+fn ground_span(left: Pin, right: Pin) -> Span {
+  Span { from: whole(left.mark), to: whole(right.mark) }
 }
 
 // Finds the rubber that lies over some ground.
 fn spot_over(pins: [Pin], ground: Fraction) -> Spot {
+  proved require is_taut(pins), gap(ground, whole(length)) >= 0
+  claim if succeeds { result.ground == ground and lies_on(pins, result) }
+
   var end = 1
-  while whole(pins[end].mark).is_before(ground) { end += 1 }
-  rubber = rescale(ground, ground_span(pins, end), rubber_span(pins, end)) else fail Snag.too_fine
+  while whole(pins[end].mark).is_before(ground) {
+    invariant 1 <= end < pins.size and gap(whole(pins[end - 1].mark), ground) >= 0
+
+    end += 1
+  }
+
+  (left, right) = (pins[end - 1], pins[end])
+  rubber =
+    rescale(ground, ground_span(left, right), rubber_span(left, right)) else fail Snag.too_fine
+  prove lies_between(left, right, Spot { rubber, ground })
   Spot { rubber, ground }
 }
 
 // Finds the ground that lies under a bit of rubber.
 fn spot_on(pins: [Pin], rubber: Fraction) -> Spot {
+  proved require is_taut(pins), gap(rubber, whole(length)) >= 0
+  claim if succeeds { result.rubber == rubber and lies_on(pins, result) }
+
   var end = 1
-  while pins[end].rubber.is_before(rubber) { end += 1 }
-  ground = rescale(rubber, rubber_span(pins, end), ground_span(pins, end)) else fail Snag.too_fine
+  while pins[end].rubber.is_before(rubber) {
+    invariant 1 <= end < pins.size and gap(pins[end - 1].rubber, rubber) >= 0
+
+    end += 1
+  }
+
+  (left, right) = (pins[end - 1], pins[end])
+  ground =
+    rescale(rubber, rubber_span(left, right), ground_span(left, right)) else fail Snag.too_fine
+  prove lies_between(left, right, Spot { rubber, ground })
   Spot { rubber, ground }
 }

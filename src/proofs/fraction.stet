@@ -23,3 +23,58 @@ proof fn cut_is_inside(xs: Span, x: Fraction, ys: Span, y: Fraction) {
   parts_add_up(ys, y)
   same_ratio_same_signs(xs.before(x), xs.after(x), ys.before(y), ys.after(y))
 }
+
+pub proof fn order_is_transitive(a: Fraction, b: Fraction, c: Fraction) {
+  require gap(a, b) >= 0, gap(b, c) >= 0
+  claim gap(a, c) >= 0, (gap(a, c) > 0) == (gap(a, b) > 0 or gap(b, c) > 0)
+
+  prove gap(a, c) * b.denominator == gap(a, b) * c.denominator + gap(b, c) * a.denominator
+}
+
+// A later point cuts a span in a greater ratio.
+proof fn ratio_follows_order(xs: Span, a: Fraction, b: Fraction) {
+  require xs.has_length()
+  claim (gap(a, b) > 0) == (xs.before(b) * xs.after(a) - xs.before(a) * xs.after(b) > 0)
+
+  spec scale = gap(xs.from, xs.to) * xs.from.denominator * xs.to.denominator
+  prove scale > 0
+  prove xs.before(b) * xs.after(a) - xs.before(a) * xs.after(b) == gap(a, b) * scale
+}
+
+// If a : b is p : q, and c : d is r : s, then the two pairs of ratios compare alike.
+proof fn same_ratios_same_order(a: Int, b: Int, c: Int, d: Int, p: Int, q: Int, r: Int, s: Int) {
+  require a + b > 0, c + d > 0, p + q > 0, r + s > 0, a * q == b * p, c * s == d * r
+  claim (c * b - a * d > 0) == (r * q - p * s > 0)
+
+  prove (c * b - a * d) * ((p + q) * (r + s)) == (r * q - p * s) * ((a + b) * (c + d))
+  prove (p + q) * (r + s) > 0 and (a + b) * (c + d) > 0
+}
+
+pub proof fn rescaling_keeps_order(
+  xs: Span,
+  a: Fraction,
+  b: Fraction,
+  ys: Span,
+  p: Fraction,
+  q: Fraction,
+) {
+  require xs.has_length(), ys.has_length(), cut_alike(xs, a, ys, p), cut_alike(xs, b, ys, q)
+  claim (gap(a, b) > 0) == (gap(p, q) > 0)
+
+  parts_add_up(xs, a)
+  parts_add_up(xs, b)
+  parts_add_up(ys, p)
+  parts_add_up(ys, q)
+  ratio_follows_order(xs, a, b)
+  ratio_follows_order(ys, p, q)
+  same_ratios_same_order(
+    xs.before(a),
+    xs.after(a),
+    xs.before(b),
+    xs.after(b),
+    ys.before(p),
+    ys.after(p),
+    ys.before(q),
+    ys.after(q),
+  )
+}

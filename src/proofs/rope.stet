@@ -1,0 +1,111 @@
+part of rope
+
+spec fn Pin.spot(self) -> Spot { Spot { rubber: @rubber, ground: whole(@mark) } }
+
+// `a` is before `b` by one measure just if it is by the other, and likewise the other way around.
+spec fn agree(a: Spot, b: Spot) -> Bool {
+  (gap(a.rubber, b.rubber) > 0) == (gap(a.ground, b.ground) > 0)
+    and (gap(b.rubber, a.rubber) > 0) == (gap(b.ground, a.ground) > 0)
+}
+
+spec fn leads_to(a: Spot, b: Spot) -> Bool { agree(a, b) and gap(a.rubber, b.rubber) >= 0 }
+
+proof fn leading_is_transitive(a: Spot, b: Spot, c: Spot) {
+  require leads_to(a, b), leads_to(b, c)
+  claim leads_to(a, c)
+
+  fraction.order_is_transitive(a.rubber, b.rubber, c.rubber)
+  fraction.order_is_transitive(a.ground, b.ground, c.ground)
+}
+
+proof fn section_agrees(left: Pin, right: Pin, a: Spot, b: Spot) {
+  require comes_before(left, right), lies_between(left, right, a), lies_between(left, right, b)
+  claim agree(a, b)
+
+  spec rubber = rubber_span(left, right)
+  spec ground = ground_span(left, right)
+  fraction.rescaling_keeps_order(rubber, a.rubber, b.rubber, ground, a.ground, b.ground)
+  fraction.rescaling_keeps_order(rubber, b.rubber, a.rubber, ground, b.ground, a.ground)
+}
+
+proof fn pins_bound_their_section(left: Pin, right: Pin) {
+  require comes_before(left, right)
+  claim lies_between(left, right, left.spot()), lies_between(left, right, right.spot())
+}
+
+proof fn is_within_section(left: Pin, right: Pin, spot: Spot) {
+  require comes_before(left, right), lies_between(left, right, spot)
+  claim leads_to(left.spot(), spot), leads_to(spot, right.spot())
+
+  pins_bound_their_section(left, right)
+  section_agrees(left, right, left.spot(), spot)
+  section_agrees(left, right, spot, right.spot())
+}
+
+// A spot in an earlier section leads to one in a later section, by way of the pins between them.
+proof fn sections_are_in_order(pins: [Pin], i: Int, a: Spot, j: Int, b: Spot) {
+  require is_taut(pins), 1 <= i < j < pins.size
+  require lies_between(pins[i - 1], pins[i], a), lies_between(pins[j - 1], pins[j], b)
+  claim agree(a, b)
+
+  is_within_section(pins[i - 1], pins[i], a)
+  is_within_section(pins[j - 1], pins[j], b)
+  leading_is_transitive(a, pins[i].spot(), pins[j - 1].spot())
+  leading_is_transitive(a, pins[j - 1].spot(), b)
+}
+
+// Along a taut rope, rubber and ground put any two spots in the same order.
+proof fn measures_agree(pins: [Pin], a: Spot, b: Spot) {
+  require is_taut(pins), lies_on(pins, a), lies_on(pins, b)
+  claim agree(a, b)
+
+  prove every i in 1..pins.size {
+    every j in 1..pins.size {
+      if lies_between(pins[i - 1], pins[i], a) and lies_between(pins[j - 1], pins[j], b) {
+        agree(a, b)
+      }
+    }
+  } by {
+    if i < j {
+      sections_are_in_order(pins, i, a, j, b)
+    } else if j < i {
+      sections_are_in_order(pins, j, b, i, a)
+    } else {
+      section_agrees(pins[i - 1], pins[i], a, b)
+    }
+  }
+}
+
+proof fn pin_agrees(pins: [Pin], at: Int, spot: Spot) {
+  require is_taut(pins), 0 <= at < pins.size, lies_on(pins, spot)
+  claim agree(pins[at].spot(), spot)
+
+  spec end = max(at, 1)
+  pins_bound_their_section(pins[end - 1], pins[end])
+  measures_agree(pins, pins[at].spot(), spot)
+}
+
+proof fn is_within_ends(pins: [Pin], spot: Spot) {
+  require is_taut(pins), lies_on(pins, spot)
+  claim gap(spot.rubber, whole(length)) >= 0
+  claim (gap(spot.rubber, whole(length)) > 0) == (gap(spot.ground, whole(length)) > 0)
+
+  pin_agrees(pins, pins.size - 1, spot)
+}
+
+proof fn same_rubber_same_order(before: Rope, after: Rope) {
+  require every i in 0..before.spots.size { after.spots[i].rubber == before.spots[i].rubber }
+  claim after.has_only_carried(before)
+
+  prove every ant: Ant { after.is_home(ant) == before.is_home(ant) } by {
+    is_within_ends(before.pins, before.spot(ant))
+    is_within_ends(after.pins, after.spot(ant))
+  }
+
+  prove every ant: Ant {
+    every other: Ant { after.is_behind(ant, other) == before.is_behind(ant, other) }
+  } by {
+    measures_agree(before.pins, before.spot(ant), before.spot(other))
+    measures_agree(after.pins, after.spot(ant), after.spot(other))
+  }
+}
