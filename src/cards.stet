@@ -1,0 +1,62 @@
+// The deck, and the moves that each card allows.
+import ./rope { Ant, Mark, Steps }
+
+pub const max_pull = 8
+const wild_steps = 6  // No card that names an ant has this many, so a move never fits two kinds.
+const named_steps: List<Steps> = [7, 7, 9, 9, 9, 11, 11, 13]
+
+pub type Card = walk(Ant, Steps) | walk_any(Steps) | pin | stretch | release
+
+pub type Move =
+  | walk(Ant, Steps)
+  | pin(Mark)
+  | stretch(left: Mark, right: Mark, pull: Steps)
+  | release(Mark)
+  | discard(number: Int)  // A hand's cards are numbered from 1.
+
+// Returns all the cards, unshuffled.
+pub fn deck() -> List<Card> {
+  var cards = List<Card>()
+  for ant in Ant.all {
+    for steps in named_steps { cards.push(:walk(ant, steps)) }
+  }
+
+  cards.grow_by(8, :walk_any(wild_steps))
+  cards.grow_by(8, :pin)
+  cards.grow_by(14, :stretch)
+  cards.grow_by(8, :release)
+  cards
+}
+
+pub fn Card.allows(self, move: Move) -> Bool {
+  match move {
+    :walk(ant, steps) => self == :walk(ant, steps) or self == :walk_any(steps)
+    :pin(_) => self == :pin
+    :stretch(_, _, pull) => self == :stretch and pull <= max_pull
+    :release(_) => self == :release
+    :discard(_) => true
+  }
+}
+
+// Returns the position of the card that the move would use up.
+pub fn find_card(hand: [Card], move: Move) -> Int? {
+  claim if result is some(at) { 0 <= at < hand.size and hand[at].allows(move) }
+
+  if move is :discard(number) {
+    return if 1 <= number <= hand.size { number - 1 } else { none }
+  }
+
+  hand.find_where(card => card.allows(move))
+}
+
+pub Card is Shown {
+  fn text(self) -> Text {
+    match self {
+      :walk(ant, steps) => "walk {ant.name} {steps}"
+      :walk_any(steps) => "walk ANY {steps}"
+      :pin => "pin"
+      :stretch => "stretch"
+      :release => "release"
+    }
+  }
+}

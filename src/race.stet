@@ -1,0 +1,103 @@
+// One race, from the deal to the finish. Players are known here only by their seats, from 0.
+import ./cards { Card, Move }
+import ./rope { Ant, Rope }
+
+pub const min_players = 2
+pub const max_players = 5
+const hand_size = 5
+const start_mark = 4  // The nest itself never moves, so a stretch couldn't carry an ant there.
+const ants_home_to_end = 3
+
+pub type PlayerCount = Int where min_players <= it <= max_players
+
+pub data Bet { first: Ant, second: Ant } where first != second
+
+pub type Phase = backing | turn(seat: Int) | over
+
+pub table Foul   | reason: Str {
+  already_backed | "You've already backed your ants."
+  still_backing  | "The race begins once everybody has backed two ants."
+  not_your_turn  | "It isn't your turn."
+  no_card        | "You have no card for that move."
+}
+
+pub type Race {
+  pub readonly rope: Rope,
+  pub readonly home: List<Ant> = [],  // in the order that they reached the sugar
+  hands: List<List<Card>>,
+  bets: List<Bet?>,
+  deck: List<Card>,
+  turn: Size = 0,
+}
+  claim @turn < @hands.size and @bets.size == @hands.size
+
+// Deals from the end of the deck.
+pub fn Race.new(players: PlayerCount, take deck: List<Card>) -> Race {
+  require deck.size >= players * hand_size
+
+  var hands = List<List<Card>>()
+  for _ in 0..players { hands.push(deck.split_off(deck.size - hand_size)) }
+  Race { rope: Rope(start_mark), hands, bets: List.filled(players, none), deck }
+}
+
+pub fn Race.hand(self, seat: Int) -> [Card] { @hands[seat] }
+pub fn Race.bet(self, seat: Int) -> Bet? { @bets[seat] }
+
+// Every turn uses up a card, so this is the most turns that the race has left.
+pub fn Race.cards_left(self) -> Int { @deck.size + @hands.sum(hand => hand.size) }
+
+pub fn Race.phase(self) -> Phase {
+  if @bets.any(bet => bet is none) { return :backing }
+
+  // Turns go around, so the hands all run out in the same round.
+  if @home.size >= ants_home_to_end or @hands[@turn].is_empty() { :over } else { :turn(@turn) }
+}
+
+pub fn Race.back(edit self, seat: Int, bet: Bet) {
+  require 0 <= seat < @bets.size
+
+  // A bet can't be changed once it's made.
+  claim fails == (old @bets[seat] is not none)
+  claim if fails { identical(self, old self) }
+  claim if succeeds {
+    identical(self, Race { ..old self, bets: (old @bets).with_item_at(seat, bet) })
+  }
+
+  if @bets[seat] is not none { fail Foul.already_backed }
+  @bets[seat] = bet
+}
+
+// Makes a move, replaces its card from the deck and passes the turn on.
+pub fn Race.play(edit self, seat: Int, move: Move) {
+  claim if fails { identical(self, old self) }
+  claim if succeeds {
+    old @phase() == :turn(seat) and (old @hands[seat]).any(card => card.allows(move))
+  }
+
+  claim if succeeds and move is not :walk(_, _) {
+    @rope.has_only_carried(old @rope) and @home == old @home
+  }
+
+  claim if succeeds and move is :walk(ant, steps) { @rope == (old @rope).walked(ant, steps) }
+  claim @bets == old @bets and (old @home).is_prefix_of(@home)
+
+  // A player always has a move, and each move brings the end nearer.
+  claim if old @phase() == :turn(seat) and move == :discard(1) { succeeds }
+  claim if succeeds { @cards_left() == old @cards_left() - 1 }
+
+  if @phase() == :backing { fail Foul.still_backing }
+  if @phase() != :turn(seat) { fail Foul.not_your_turn }
+  at = cards.find_card(@hands[seat], move) else fail Foul.no_card
+  @rope = match move {
+    :walk(ant, steps) => @rope.walked(ant, steps)
+    :pin(mark) => @rope.pinned(mark)
+    :stretch(left, right, pull) => @rope.stretched(left, right, pull)
+    :release(mark) => @rope.released(mark)
+    :discard(_) => @rope
+  }
+
+  if move is :walk(ant, _) and @rope.is_home(ant) { @home.push(ant) }
+  @hands[seat].remove(at)
+  if @deck.pop() is some(card) { @hands[seat].push(card) }
+  @turn = (@turn + 1) % @hands.size
+}
