@@ -55,10 +55,15 @@ fn Lobby.deliver(edit self, edit tx: Tx, room_name: Str) {
 pub fn Lobby.join(edit self, edit tx: Tx, room_name: Name, name: Name) -> Ticket {
   @players_joined += 1
   player = PlayerId { number: @players_joined }
-  @rooms.get_or_insert(room_name, Room()).join(player, name)
+  @rooms.get_or_insert(room_name, Room(Random.below(Int.max_value()))).join(player, name)
   @outboxes.put(player, Outbox {})
   @deliver(edit tx, room_name)
   Ticket { room: room_name, player }
+}
+
+pub fn Lobby.hear(edit self, edit tx: Tx, ticket: Ticket, line: Str) {
+  @rooms.at_to_edit(ticket.room).hear(ticket.player, line)
+  @deliver(edit tx, ticket.room)
 }
 
 pub fn Lobby.leave(edit self, edit tx: Tx, ticket: Ticket) {

@@ -64,3 +64,44 @@ test "a shutdown doesn't wait for an idle player" with scenarios {
     expect receive("ann") == "! The server is shutting down. Goodbye.\n"
   })
 }
+
+// Leaves two players at ann's first turn.
+fn begin_race() {
+  _ = send("ann", "join ann\n")
+  _ = send("bob", "join bob\nstart\nback red gold\n")
+  expect send("ann", "back blue gold\n").ends_with("Your turn.\n")
+  expect receive("bob").ends_with("Waiting for ann to play.\n")
+}
+
+test "a race is played to its end over the network" with scenarios {
+  with_server(() => {
+    begin_race()
+    var last = ""
+    for turn in 0..78 {
+      last = send(if turn % 2 == 0 { "ann" } else { "bob" }, "discard 1\n")
+    }
+
+    expect last.contains("ann backed blue and gold, and wins 20.\n")
+    expect receive("ann").ends_with("Sugar so far: ann 20, bob 20. Type start to race again.\n")
+  })
+}
+
+test "a dropped connection passes its turns" with scenarios {
+  with_server(() => {
+    begin_race()
+    close("ann")
+    expect receive("bob").starts_with("ann leaves.\nann discards.\nYou back red and gold.\n")
+  })
+}
+
+test "players who start and back at once get one race" with scenarios {
+  with_server(() => {
+    for i in 0..3 { _ = send("p{i}", "join p{i}\n") }
+    replies =
+      simulate(only: [], () => tasks.map_index(3, i => send("p{i}", "start\nback red gold\n")))
+    heard = List.filled_by(3, i => replies[i] + receive("p{i}"))
+    expect heard.all(text => text.count("A new race!") == 1 and text.count("has backed") == 3)
+    expect heard.map(text => text.count("Your turn.")) == [1, 0, 0]
+    expect heard.count(text => text.contains("! A race is already on.")) == 2
+  })
+}

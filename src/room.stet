@@ -1,6 +1,12 @@
 // The players who race together, and what each of them is told.
-
-const max_players = 5
+import random
+import ./cards { Move }
+import ./commands { Command }
+import ./payout
+import ./picture
+import ./race { Bet, Foul, PlayerCount, Race, max_players }
+import ./report
+import ./rope { Ant, Snag }
 
 // Identifies one connection. It's never used again, so nobody inherits the seat of one who left.
 pub data PlayerId { number: Int }
@@ -14,19 +20,38 @@ pub data Message { to: PlayerId, text: Text }
 pub table Refusal | reason: Str {
   room_full       | "That room is full. Try another: join NAME ROOM"
   name_taken      | "That name is taken in this room. Try another."
+  too_few         | "A race needs at least two players."
+  race_is_on      | "A race is already on."
+  no_race         | "No race is on. Type start to deal one."
+  only_watching   | "You're watching this race, and can play in the next."
 }
 
-type Player { id: PlayerId, name: Name }
+type Player { id: PlayerId, name: Name, sugar: Int = 0 }
 
-pub type Room { players: List<Player> = [], unsent: List<Message> = [] }
-  claim @players.size <= max_players
+// A racer keeps their seat even if they leave the room.
+type Racer { id: PlayerId, name: Name }
+type Game { race: Race, racers: List<Racer> }
 
-pub fn Room.new() -> Room { Room {} }
+pub type Room {
+  rng: random.Rng,
+  players: List<Player> = [],
+  game: Game? = none,
+  races_started: Int = 0,
+  unsent: List<Message> = [],
+}
+
+pub fn Room.new(seed: Int) -> Room { Room { rng: random.new(seed) } }
 
 pub fn Room.is_empty(self) -> Bool { @players.is_empty() }
 
 // Returns what the players have been told since the last call, in order.
 pub fn Room.take_messages(edit self) -> List<Message> { replace(edit @unsent, []) }
+
+fn Room.is_here(self, id: PlayerId) -> Bool { @players.any(player => player.id == id) }
+
+fn Room.tell(edit self, id: PlayerId, text: Str) {
+  if @is_here(id) { @unsent.push(Message { to: id, text }) }
+}
 
 fn Room.tell_everyone(edit self, text: Str) {
   for player in @players { @unsent.push(Message { to: player.id, text }) }
@@ -36,15 +61,178 @@ fn Room.player(self, id: PlayerId) -> edit Player {
   @players.first_where(player => player.id == id) else panic("a player stays until they leave")
 }
 
+fn Room.current(self) -> edit Game { @game else panic("the caller has checked that a race is on") }
+
+fn Game.seat_of(self, id: PlayerId) -> Int? { @racers.find_where(racer => racer.id == id) }
+
+fn Game.is_waiting_for(self, seat: Int) -> Bool {
+  @race.bet(seat) is none or @race.phase() == :turn(seat)
+}
+
+fn Game.status(self) -> Text {
+  seats = List.filled_by(@racers.size, seat => seat).filter(seat => @is_waiting_for(seat))
+  names = seats.map(seat => @racers[seat].name).join(", ")
+  "Waiting for {names} to {if @race.phase() == :backing { "back" } else { "play" }}."
+}
+
+fn Room.roll_call(self) -> Text {
+  "Here now: {@players.map(player => player.name).join(", ")}."
+}
+
 pub fn Room.join(edit self, id: PlayerId, name: Name) {
   if @players.size >= max_players { fail Refusal.room_full }
-  if @players.any(player => player.name == name) { fail Refusal.name_taken }
+  is_racing = @game is some(game) and game.racers.any(racer => racer.name == name)
+  if is_racing or @players.any(player => player.name == name) { fail Refusal.name_taken }
+
   @players.push(Player { id, name })
-  @tell_everyone("{name} joins. Here now: {@players.map(player => player.name).join(", ")}.")
+  @tell_everyone("{name} joins. {@roll_call()}")
+  if @game is none {
+    return @tell(id, "Type help for the rules, or start once everybody is here.")
+  }
+
+  @tell(id, Refusal.only_watching.reason)
+  @look(id)
 }
 
 pub fn Room.leave(edit self, id: PlayerId) {
   name = @player(id).name
   @players.retain(player => player.id != id)
   @tell_everyone("{name} leaves.")
+  if @game is some(game) and game.seat_of(id) is some(seat) and game.is_waiting_for(seat) {
+    @stand_in(seat)
+    @move_on()
+  }
+}
+
+// Acts on a line that a player typed, or tells them alone why not.
+pub fn Room.hear(edit self, id: PlayerId, line: Str) {
+  if line.is_blank() { return }
+  command = commands.parse(line) else return @tell(id, "! {commands.usage(line)}")
+  @obey(id, command) catch e {
+    reason = match e {
+      Refusal(refusal) => refusal.reason
+      Foul(foul) => foul.reason
+      Snag(snag) => snag.reason
+    }
+
+    @tell(id, "! {reason}")
+  }
+}
+
+fn Room.obey(edit self, id: PlayerId, command: Command) {
+  match command {
+    :help => @tell(id, commands.help())
+    :look => @look(id)
+    :exact => @tell(id, picture.exact_positions((@game else fail Refusal.no_race).race.rope))
+    :start => @start()
+    :back(bet) => {
+      @back(@seat_of(id), bet)
+      @move_on()
+    }
+    :play(move) => {
+      @play(@seat_of(id), move)
+      @move_on()
+    }
+  }
+}
+
+fn Room.seat_of(self, id: PlayerId) -> Int {
+  game = @game else fail Refusal.no_race
+  game.seat_of(id) else fail Refusal.only_watching
+}
+
+fn Room.look(edit self, id: PlayerId) {
+  game = @game else return @tell(id, "{@roll_call()} {Refusal.no_race.reason}")
+  var lines: List<Text> = [report.board(game.race), game.status()]
+  if game.seat_of(id) is some(seat) { lines.push(report.secrets(game.race, seat)) }
+  @tell(id, lines.join("\n"))
+}
+
+fn Room.start(edit self) {
+  if @game is not none { fail Refusal.race_is_on }
+  count = PlayerCount.of(@players.size) else fail Refusal.too_few
+  var deck = cards.deck()
+  @rng.shuffle(edit deck)
+  race = Race(count, deck)
+
+  // The first turn moves one player along with each race.
+  racers = List.filled_by(count, seat => {
+    player = @players[(seat + @races_started) % count]
+    Racer { id: player.id, name: player.name }
+  })
+
+  @races_started += 1
+
+  @tell_everyone("A new race! Turns go {racers.map(racer => racer.name).join(", ")}.")
+  @tell_everyone("{report.board(race)}\n{picture.legend}")
+  for seat, racer in racers { @tell(racer.id, report.secrets(race, seat)) }
+  @game = Game { race, racers }
+}
+
+fn Room.back(edit self, seat: Int, bet: Bet) {
+  @current().race.back(seat, bet)
+  @tell_everyone("{@current().racers[seat].name} has backed two ants.")
+}
+
+fn Room.play(edit self, seat: Int, move: Move) {
+  @current().race.play(seat, move)
+  Game { race, racers } = copy @current()
+  @tell_everyone(report.move_made(racers[seat].name, move, race.home))
+  if move is not :discard(_) { @tell_everyone(report.board(race)) }
+}
+
+// Acts for a racer whom the race is waiting for: it backs at random, or discards.
+fn Room.stand_in(edit self, seat: Int) {
+  {
+    if @current().race.bet(seat) is none {
+      ants = @rng.sample(Ant.all, 2)
+      @back(seat, Bet { first: ants[0], second: ants[1] })
+    } else {
+      @play(seat, :discard(1))
+    }
+  } catch _ {
+    panic("a racer who's waited for can always back or discard")
+  }
+}
+
+// Goes on to the next racer who's here to play, or to the end of the race.
+fn Room.move_on(edit self) {
+  while @current().race.phase() is :turn(seat) and not @is_here(@current().racers[seat].id) {
+    @stand_in(seat)
+  }
+
+  game = @current()
+  match game.race.phase() {
+    :backing => {}
+    :turn(seat) => {
+      id = game.racers[seat].id
+      for player in @players {
+        text = if player.id == id {
+          "{report.secrets(game.race, seat)}\nYour turn."
+        } else {
+          game.status()
+        }
+
+        @unsent.push(Message { to: player.id, text })
+      }
+    }
+    :over => {
+      @tell_everyone(report.results(game.race, game.racers.map(racer => racer.name)))
+      @pay_out()
+    }
+  }
+}
+
+// This ends the game, so nobody can be paid for it again.
+fn Room.pay_out(edit self) {
+  game = @game.take() else panic("a race has just ended")
+  for edit player in @players {
+    seat = game.seat_of(player.id) else continue
+    bet = game.race.bet(seat) else panic("a race only begins once everybody has backed")
+    player.sugar += payout.winnings(game.race, bet)
+  }
+
+  richest_first = @players.sorted_by(player => -player.sugar)
+  totals = richest_first.map(player => "{player.name} {player.sugar}").join(", ")
+  @tell_everyone("Sugar so far: {totals}. Type start to race again.")
 }

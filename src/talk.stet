@@ -46,7 +46,9 @@ pub fn handle_connection(edit connection: listener.Connection) {
       () => shared_state.read(Shared, state => state.has_output(player)),
     ) else continue
 
-    if as_text(line).trim() == "quit" { return connection.send("Goodbye.\n") }
+    text = as_text(line)
+    if text.trim() == "quit" { return connection.send("Goodbye.\n") }
+    shared_state.change(Shared, (state, tx) => state.hear(edit tx, seated.ticket, text))
   }
 }
 

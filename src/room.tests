@@ -1,0 +1,128 @@
+const ann = PlayerId { number: 1 }
+const bob = PlayerId { number: 2 }
+const cy = PlayerId { number: 3 }
+
+fn text_for(messages: [Message], id: PlayerId) -> Text {
+  messages.filter(message => message.to == id).map(message => message.text).join("\n")
+}
+
+// Returns what a player is told when they type a line.
+fn Room.reply(edit self, id: PlayerId, line: Str) -> Text {
+  _ = @take_messages()
+  @hear(id, line)
+  text_for(@take_messages(), id)
+}
+
+fn room_for_two(seed: Int = 1) -> Room {
+  var room = Room(seed)
+  room.join(ann, "ann")
+  room.join(bob, "bob")
+  room
+}
+
+// It's ann's turn.
+fn racing_room() -> Room {
+  var room = room_for_two()
+  room.hear(ann, "start")
+  room.hear(ann, "back red gold")
+  room.hear(bob, "back gold blue")
+  _ = room.take_messages()
+  room
+}
+
+// Plays the first walk that the racer holds, or discards if there's none or it's refused.
+fn Room.take_turn(edit self) {
+  :turn(seat) = @current().race.phase() else panic("it's nobody's turn")
+  id = @current().racers[seat].id
+  walk = @current().race
+    .hand(seat)
+    .first_where(card => card is :walk(ant, _) and not @current().race.home.has(ant))
+  @hear(id, if walk is some(card) { "{card}" } else { "discard 1" })
+}
+
+test "commands at the wrong time are refused" {
+  var room = Room(1)
+  room.join(ann, "ann")
+  expect room.reply(ann, "start") == "! A race needs at least two players."
+  expect room.reply(ann, each("discard 1", "back red gold", "exact"))
+    .starts_with("! No race is on.")
+  room.join(bob, "bob")
+  expect room.reply(bob, "start").contains("Your cards: 1) ")
+  expect room.reply(ann, "start") == "! A race is already on."
+  expect room.reply(ann, "discard 1").starts_with("! The race begins once")
+  expect room.reply(ann, "look").contains("Waiting for ann, bob to back.")
+}
+
+test "a refused line changes nothing, and only its sender hears of it" {
+  var room = racing_room()
+  before = room
+  (id, line) = each(
+    (bob, "discard 1"),
+    (ann, "walk red 1"),
+    (ann, "release 21"),
+    (ann, "dance"),
+    (bob, "back red gold"),
+  )
+  room.hear(id, line)
+  messages = room.take_messages()
+  expect messages.size == 1 and text_for(messages, id).starts_with("! ")
+  expect room.current().race == before.current().race
+}
+
+test "a race pays each player once for their two ants, and the totals carry over" {
+  var room = racing_room()
+  while room.game is not none { room.take_turn() }
+  said = text_for(room.take_messages(), bob)
+  expect said.lines()
+      .filter(line => line.ends_with("to the sugar!"))
+      .map(line => line.words().get(2))
+    == ["green", "red", "blue"]
+  expect said.contains(": 55\ngreen") and said.contains(": 57\n29 cards left")  // gold, and black
+  expect said.lines().last_items(9).join("\n") == """
+    The race is over!
+      1st green pays 10
+      2nd red   pays 6
+      3rd blue  pays 3
+      4th black pays 1
+      5th gold  pays 0
+    ann backed red and gold, and wins 6.
+    bob backed gold and blue, and wins 3.
+    Sugar so far: ann 6, bob 3. Type start to race again.
+    """
+  expect room.reply(ann, "discard 1").starts_with("! No race is on.")
+
+  // Nobody moves in the second race, so every ant shares first place.
+  room.hear(bob, "start")
+  room.hear(ann, "back red gold")
+  room.leave(bob)
+  for _ in 0..39 { room.hear(ann, "discard 1") }
+  expect text_for(room.take_messages(), ann).contains("Sugar so far: ann 26.")
+}
+
+test "someone who comes late watches, and races next time" {
+  var room = racing_room()
+  room.join(cy, "cy")
+  expect room.reply(cy, each("discard 1", "back red gold")).starts_with("! You're watching")
+  expect not room.reply(cy, "look").contains("Your cards")
+  while room.game is not none { room.take_turn() }
+  expect room.player(cy).sugar == 0
+  expect room.reply(cy, "start").starts_with("A new race! Turns go bob, cy, ann.")
+}
+
+test "the race goes on without someone who leaves, and nobody can take their seat" {
+  var room = racing_room()
+  room.leave(ann)
+  expect text_for(room.take_messages(), bob).starts_with("ann leaves.\nann discards.\n")
+  expect room.reply(bob, "discard 1").starts_with("bob discards.\nann discards.\n")
+  expect room.join(cy, "ann") fails :name_taken
+  room.leave(bob)
+  expect room.is_empty() and room.game is none and room.take_messages() == []
+}
+
+test "someone who leaves before backing doesn't hold up the start" {
+  var room = room_for_two()
+  room.hear(ann, "start")
+  room.hear(ann, "back red gold")
+  room.leave(bob)
+  expect text_for(room.take_messages(), ann).ends_with("Your turn.")
+}
