@@ -23,6 +23,7 @@ pub fn help() -> Text {
       discard 2        throw away your second card, in place of a move
       look, exact      see the race and your cards, or every position in full
       help, quit
+    You have two minutes for each turn, and then your first card is discarded.
     {picture.legend}
     """
 }

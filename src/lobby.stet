@@ -72,3 +72,24 @@ pub fn Lobby.leave(edit self, edit tx: Tx, ticket: Ticket) {
   @outboxes.remove(ticket.player)
   if @rooms.at(ticket.room).is_empty() { @rooms.remove(ticket.room) }
 }
+
+fn Lobby.hurry(edit self, edit tx: Tx, room_name: Str) {
+  edit room = @rooms.get_to_edit(room_name) else return  // Everybody may have left since.
+  room.hurry()
+  @deliver(edit tx, room_name)
+}
+
+// Runs until the server stops. A panic in one room doesn't stop the others' clocks.
+pub fn keep_time() {
+  while tasks.sleep(1s) is :woke {
+    overdue =
+      shared_state.read(Shared, state => state.rooms.keys_where((_, room) => room.is_overdue()))
+    for room_name in overdue {
+      tasks.isolated(
+        () => shared_state.change(Shared, (state, tx) => state.hurry(edit tx, room_name))
+      ) catch why {
+        Log.line("couldn't move a race on: {why}")
+      }
+    }
+  }
+}

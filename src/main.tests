@@ -1,7 +1,7 @@
 // These tests run the real main on a simulated network and clock, so a wait takes no time and a
 // race can be repeated.
 import tasks
-import server/scenarios { checkpoint, close, send_sigterm, write_bytes }
+import server/scenarios { checkpoint, close, send_sigterm, wait, write_bytes }
 
 fn with_server(scenario: fn()) {
   scenarios.run(main, settings: ["--listen", "127.0.0.1:8090"], scenario)
@@ -103,5 +103,44 @@ test "players who start and back at once get one race" with scenarios {
     expect heard.all(text => text.count("A new race!") == 1 and text.count("has backed") == 3)
     expect heard.map(text => text.count("Your turn.")) == [1, 0, 0]
     expect heard.count(text => text.contains("! A race is already on.")) == 2
+  })
+}
+
+test "a turn lasts two minutes, whatever else its player types" with scenarios {
+  with_server(() => {
+    begin_race()
+    wait(100s)
+    expect send("ann", "pin 0\n").starts_with("! ")
+    expect receive("bob") == ""
+    wait(21s)
+    expect receive("bob").starts_with("ann has run out of time.\nann discards.\n")
+
+    // The next player gets two minutes of their own.
+    wait(110s)
+    expect send("bob", "discard 1\n").starts_with("bob discards.\n")
+  })
+}
+
+test "a player who misses two turns isn't waited for until they type again" with scenarios {
+  with_server(() => {
+    begin_race()
+    wait(122s)
+    _ = send("bob", "discard 1\n")
+    wait(122s)
+    expect receive("ann").contains("Your turns will be passed until you type something.\n")
+    expect send("bob", "discard 1\n").contains("bob discards.\nann discards.\n")
+    _ = send("ann", "\n")
+    expect send("bob", "discard 1\n") == "bob discards.\nWaiting for ann to play.\n"
+  })
+}
+
+test "a race ends even if nobody types anything" with scenarios {
+  with_server(() => {
+    _ = send("ann", "join ann\n")
+    _ = send("bob", "join bob\nstart\n")
+    wait(7m)
+    expect receive("ann").ends_with("Type start to race again.\n")
+    wait(24m)
+    expect receive("ann").contains("! You've been silent for too long.")
   })
 }

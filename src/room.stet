@@ -8,6 +8,9 @@ import ./race { Bet, Foul, PlayerCount, Race, max_players }
 import ./report
 import ./rope { Ant, Snag }
 
+const time_to_move = 2m
+const misses_until_away = 2  // in a row. After that, the race stops waiting for that player.
+
 // Identifies one connection. It's never used again, so nobody inherits the seat of one who left.
 pub data PlayerId { number: Int }
 
@@ -26,11 +29,11 @@ pub table Refusal | reason: Str {
   only_watching   | "You're watching this race, and can play in the next."
 }
 
-type Player { id: PlayerId, name: Name, sugar: Int = 0 }
+type Player { id: PlayerId, name: Name, sugar: Int = 0, misses: Int = 0 }
 
 // A racer keeps their seat even if they leave the room.
 type Racer { id: PlayerId, name: Name }
-type Game { race: Race, racers: List<Racer> }
+type Game { race: Race, racers: List<Racer>, deadline: MonotonicTime }
 
 pub type Room {
   rng: random.Rng,
@@ -48,6 +51,10 @@ pub fn Room.is_empty(self) -> Bool { @players.is_empty() }
 pub fn Room.take_messages(edit self) -> List<Message> { replace(edit @unsent, []) }
 
 fn Room.is_here(self, id: PlayerId) -> Bool { @players.any(player => player.id == id) }
+
+fn Room.is_playing(self, id: PlayerId) -> Bool {
+  @players.any(player => player.id == id and player.misses < misses_until_away)
+}
 
 fn Room.tell(edit self, id: PlayerId, text: Str) {
   if @is_here(id) { @unsent.push(Message { to: id, text }) }
@@ -69,9 +76,12 @@ fn Game.is_waiting_for(self, seat: Int) -> Bool {
   @race.bet(seat) is none or @race.phase() == :turn(seat)
 }
 
+fn Game.awaited_seats(self) -> List<Int> {
+  List.filled_by(@racers.size, seat => seat).filter(seat => @is_waiting_for(seat))
+}
+
 fn Game.status(self) -> Text {
-  seats = List.filled_by(@racers.size, seat => seat).filter(seat => @is_waiting_for(seat))
-  names = seats.map(seat => @racers[seat].name).join(", ")
+  names = @awaited_seats().map(seat => @racers[seat].name).join(", ")
   "Waiting for {names} to {if @race.phase() == :backing { "back" } else { "play" }}."
 }
 
@@ -104,8 +114,28 @@ pub fn Room.leave(edit self, id: PlayerId) {
   }
 }
 
+pub fn Room.is_overdue(self) -> Bool { @game is some(game) and Clock.monotonic() >= game.deadline }
+
+// Acts for each racer who has run out of time.
+pub fn Room.hurry(edit self) {
+  if not @is_overdue() { return }
+  for seat in @current().awaited_seats() {
+    Racer { id, name } = copy @current().racers[seat]
+    @player(id).misses += 1
+    @tell_everyone("{name} has run out of time.")
+    if not @is_playing(id) {
+      @tell(id, "Your turns will be passed until you type something.")
+    }
+
+    @stand_in(seat)
+  }
+
+  @move_on()
+}
+
 // Acts on a line that a player typed, or tells them alone why not.
 pub fn Room.hear(edit self, id: PlayerId, line: Str) {
+  @player(id).misses = 0
   if line.is_blank() { return }
   command = commands.parse(line) else return @tell(id, "! {commands.usage(line)}")
   @obey(id, command) catch e {
@@ -166,7 +196,7 @@ fn Room.start(edit self) {
   @tell_everyone("A new race! Turns go {racers.map(racer => racer.name).join(", ")}.")
   @tell_everyone("{report.board(race)}\n{picture.legend}")
   for seat, racer in racers { @tell(racer.id, report.secrets(race, seat)) }
-  @game = Game { race, racers }
+  @game = Game { race, racers, deadline: Clock.monotonic() + time_to_move }
 }
 
 fn Room.back(edit self, seat: Int, bet: Bet) {
@@ -176,7 +206,7 @@ fn Room.back(edit self, seat: Int, bet: Bet) {
 
 fn Room.play(edit self, seat: Int, move: Move) {
   @current().race.play(seat, move)
-  Game { race, racers } = copy @current()
+  Game { race, racers, .. } = copy @current()
   @tell_everyone(report.move_made(racers[seat].name, move, race.home))
   if move is not :discard(_) { @tell_everyone(report.board(race)) }
 }
@@ -197,14 +227,15 @@ fn Room.stand_in(edit self, seat: Int) {
 
 // Goes on to the next racer who's here to play, or to the end of the race.
 fn Room.move_on(edit self) {
-  while @current().race.phase() is :turn(seat) and not @is_here(@current().racers[seat].id) {
+  while @current().race.phase() is :turn(seat) and not @is_playing(@current().racers[seat].id) {
     @stand_in(seat)
   }
 
-  game = @current()
+  game = copy @current()
   match game.race.phase() {
     :backing => {}
     :turn(seat) => {
+      @current().deadline = Clock.monotonic() + time_to_move
       id = game.racers[seat].id
       for player in @players {
         text = if player.id == id {
