@@ -1,3 +1,5 @@
+import tasks
+
 const ann = PlayerId { number: 1 }
 const bob = PlayerId { number: 2 }
 const cy = PlayerId { number: 3 }
@@ -125,4 +127,95 @@ test "someone who leaves before backing doesn't hold up the start" {
   room.hear(ann, "back red gold")
   room.leave(bob)
   expect text_for(room.take_messages(), ann).ends_with("Your turn.")
+}
+
+type Who = Int where 1 <= it <= 3
+type Action = join | leave | start | back | look | exact | play_card(u8, u8) | discard | wait
+
+// Returns a line that uses one of the seat's cards, though perhaps in a way that's refused.
+fn line_for(race: Race, seat: Int, card_choice: u8, choice: u8) -> Text {
+  card = race.hand(seat).get(Int(card_choice) % 5) else return "discard 1"
+  pins = race.rope.pins
+  at = Int(choice) % (pins.size - 1)
+  match card {
+    :walk(_, _) => "{card}"
+    :walk_any(steps) => "walk {Ant.all[Int(choice) % 5].name} {steps}"
+    :pin => "pin {choice % 61}"
+    :stretch => "stretch {pins[at].mark} {pins[at + 1].mark} {choice % 8 + 1}"
+    :release => "release {pins[at].mark}"
+  }
+}
+
+fn Room.act(edit self, id: PlayerId, action: Action) {
+  if not @is_here(id) {
+    @join(id, Name.of("p{id.number}") else panic("it's a name")) catch _ {}
+    return
+  }
+
+  match action {
+    :join => @hear(id, "join again")
+    :leave => @leave(id)
+    :start => @hear(id, "start")
+    :back => @hear(id, "back green black")
+    :look => @hear(id, "look")
+    :exact => @hear(id, "exact")
+    :discard => @hear(id, "discard 2")
+    :play_card(card, choice) => {
+      game = @game else return
+      line = line_for(game.race, game.seat_of(id) else return, card, choice)
+      @hear(id, line)
+    }
+    :wait => {
+      _ = tasks.sleep(time_to_move)
+      @hurry()
+    }
+  }
+}
+
+test "whatever players do, a race only waits for someone who's here, and then ends" (
+  seed: u8,
+  actions: List<(Who, Action)>,
+) {
+  var room = room_for_two(seed)
+  _ = room.reply(ann, "start")
+  for (number, action) in actions {
+    room.act(PlayerId { number }, action)
+    expect room.take_messages().all(message => room.is_here(message.to))
+    game = room.game else continue
+    expect game.awaited_seats().size > 0
+    expect game.awaited_seats().all(seat => room.is_here(game.racers[seat].id))
+  }
+
+  for _ in 0..7 {
+    _ = tasks.sleep(time_to_move)
+    room.hurry()
+  }
+
+  expect room.game is none
+}
+
+// Returns all that bob and a watcher hear before the results. Ann only looks and discards.
+fn overheard(anns_card: cards.Card, anns_bet: Str, actions: [Action]) -> Text {
+  var room = room_for_two()
+  room.hear(ann, "start")
+  var deck = cards.deck()
+  room.rng.shuffle(edit deck)
+  room.current().race = Race(2, deck + List.filled(5, anns_card))
+  _ = room.take_messages()
+  room.join(cy, "cy")
+  room.hear(ann, anns_bet)
+  room.hear(bob, "back red blue")
+  for action in actions {
+    for line in ["look", "discard 1"] { room.hear(ann, line) }
+    room.act(bob, action)
+    room.act(cy, action)
+  }
+
+  messages = room.take_messages().filter(message => message.to != ann)
+  messages.map(message => message.text).join("\n").cut_text("The race is over!").0
+}
+
+test "what the others hear doesn't depend on a player's cards or bet" (actions: List<Action>) {
+  expect overheard(:pin, "back red gold", actions)
+    == overheard(:walk(:blue, 9), "back black green", actions)
 }
