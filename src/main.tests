@@ -144,3 +144,25 @@ test "a race ends even if nobody types anything" with scenarios {
     expect receive("ann").contains("! You've been silent for too long.")
   })
 }
+
+test "a seated player keeps their seat after a long line or bad bytes" with scenarios {
+  with_server(() => {
+    begin_race()
+    expect send("ann", "{"x".repeat(5_000)}\n") == "! That line is too long.\n"
+    expect write_bytes("ann", concat([[0xff, 0x1b, 0], "\n"]), 1s)
+      .bytes()
+      .starts_with("! I don't know")
+    expect receive("bob") == ""
+    expect send("ann", "discard 1\n").starts_with("ann discards.\n")
+  })
+}
+
+test "a player who stops reading is dropped, and doesn't hold up the room" with scenarios {
+  with_server(() => {
+    begin_race()
+    _ = write_bytes("ann", "help\n".repeat(200), 0s)
+    _ = send("cy", "join cy\n")
+    wait(70s)
+    expect receive("bob").contains("ann leaves.\nann discards.\n")
+  })
+}

@@ -4,7 +4,7 @@ import shared_state
 import tasks
 import server/listener
 import ./lobby { Shared, Ticket }
-import ./room { Name }
+import ./room { Name, PlayerId }
 
 const max_line_size = 256
 
@@ -40,15 +40,24 @@ pub fn handle_connection(edit connection: listener.Connection) {
     if outbox.is_last { return }
 
     connection.mark_idle()
-    line = connection.read_line_or(
-      max_line_size,
-      lobby.output_for(player),
-      () => shared_state.read(Shared, state => state.has_output(player)),
-    ) else continue
-
+    line = next_line(edit connection, player) else continue
     text = as_text(line)
     if text.trim() == "quit" { return connection.send("Goodbye.\n") }
     shared_state.change(Shared, (state, tx) => state.hear(edit tx, seated.ticket, text))
+  }
+}
+
+// Returns none if there's something to send first.
+fn next_line(edit connection: listener.Connection, player: PlayerId) -> List<u8>? {
+  connection.read_line_or(
+    max_line_size,
+    lobby.output_for(player),
+    () => shared_state.read(Shared, state => state.has_output(player)),
+  ) catch :too_long {
+    // A slip of the clipboard shouldn't cost a player their seat.
+    connection.send("! That line is too long.\n")
+    connection.skip_line()
+    none
   }
 }
 
