@@ -24,8 +24,9 @@ pub fn move_made(name: Str, move: Move, home: [Ant]) -> Text {
 // For that seat's player alone.
 pub fn secrets(race: Race, seat: Int) -> Text {
   hand = race.hand(seat)
-  numbered = List.filled_by(hand.size, at => "{at + 1}) {hand[at]}")
-  cards = "Your cards: {if hand.is_empty() { "none" } else { numbered.join("  ") }}"
+  numbered = List.filled_by(hand.size, at => "{at + 1}) {hand[at]}".pad_end(19))
+  rows = numbered.chunks(3).map(row => "{row.join("").trim_end()}")  // to fit in 80 columns
+  cards = "Your cards: {if hand.is_empty() { "none" } else { rows.join("\n            ") }}"
   bet = race.bet(seat) else return "{cards}\nBack two ants in secret, as in: back red gold"
   "You back {bet.first.name} and {bet.second.name}.\n{cards}"
 }

@@ -91,6 +91,7 @@ test "a race pays each player once for their two ants, and the totals carry over
     bob backed gold and blue, and wins 3.
     Sugar so far: ann 6, bob 3. Type start to race again.
     """
+  expect said.lines().all(line => line.size <= 80)
   expect room.reply(ann, "discard 1").starts_with("! No race is on.")
 
   // Nobody moves in the second race, so every ant shares first place.

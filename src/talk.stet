@@ -17,8 +17,7 @@ pub const options: listener.Options = listener.Options {
   limits: tasks.Limits { cpu: :per_slice(10s), memory: 4 << 20 },
 }
 
-const welcome =
-  "Welcome to Ants on Elastic! Type: join NAME, or join NAME ROOM for a room of your own.\n"
+const welcome = "Welcome to Ants on Elastic!\nType join NAME, or join NAME ROOM for another room.\n"
 
 const how_to_join =
   "! Begin with join NAME or join NAME ROOM, each up to 12 letters or digits. Goodbye.\n"
