@@ -12,3 +12,17 @@
 4. Nobody learns my cards, or which ants I back, before the race is over.
 5. Nobody moves out of turn or without the card for it, and nobody can hold up a race for ever.
 6. I'm paid once a race, for my two ants, and an ant that finishes ahead never pays less than one behind it.
+
+## Other rules
+- A race starts with the ants at 4 cm and pins at 20 and 40. Ants may share a spot, and walk past pins and each other.
+- The deck has 78 cards: for each ant, walks of 7, 7, 9, 9, 9, 11, 11 and 13 steps; 8 walks of 6 steps for any ant; 8 pins; 14 stretches; and 8 releases. It isn't reshuffled.
+- Pins go at whole centimeters, and a stretch can't pull one onto or past the next.
+- A refused move costs neither the card nor the turn, and only its player hears of it. Every refusal begins with `!`.
+- Ants that aren't home and stand at the same spot share the better place. Each backer of an ant gets its whole prize.
+- A player has two minutes to back or to move. After that, two ants are backed at random, or their first card is discarded. After two misses in a row, their turns are passed at once until they type something.
+- A player who leaves or is disconnected can't return to that race, and isn't paid. Their turns are discards, their name stays taken until it ends, and their bet is shown with the rest.
+- A room holds five players, and the default one is `main`. Anybody who knows its name can join. Someone who joins during a race watches it, and plays in the next.
+- The first turn moves one player along with each race. Sugar adds up for as long as a player stays connected, and nothing is saved.
+- Names of players and rooms are 1 to 12 ASCII letters or digits. All input is read as lower case.
+- Until a client has joined, any line but a blank one or a well-formed `join` closes the connection. After that, a bad line or one over 256 bytes is only refused.
+- The server takes 2,000 connections. It drops one that's silent for 30 minutes, reads nothing that it's sent for a minute, or falls 64 KB behind.
