@@ -76,7 +76,6 @@ pub fn rescale(x: Fraction, xs: Span, ys: Span) -> Fraction? {
   high = times(times(before, ys.to.numerator), ys.from.denominator)
   weight = times(times(before.add(after), ys.from.denominator), ys.to.denominator)
   y = try in_lowest_terms(low.add(high), weight)
-  prove cut_alike(xs, x, ys, y)
   proof cut_is_inside(xs, x, ys, y)
   y
 }

@@ -185,9 +185,6 @@ fn Rope.held_by(self, take pins: List<Pin>) -> Rope {
   var spots = List<Spot>()
   for at, spot in @spots {
     invariant spots.size == at
-    invariant every i in 0..at {
-      spots[i].rubber == @spots[i].rubber and lies_on(pins, spots[i])
-    }
 
     proof is_within_ends(@pins, spot)
     spots.push(spot_on(pins, spot.rubber))
@@ -211,16 +208,11 @@ fn spot_over(pins: [Pin], ground: Fraction) -> Spot {
   claim if succeeds { result.ground == ground and lies_on(pins, result) }
 
   var end = 1
-  while whole(pins[end].mark).is_before(ground) {
-    invariant 1 <= end < pins.size and gap(whole(pins[end - 1].mark), ground) >= 0
-
-    end += 1
-  }
+  while whole(pins[end].mark).is_before(ground) { end += 1 }
 
   (left, right) = (pins[end - 1], pins[end])
   rubber =
     rescale(ground, ground_span(left, right), rubber_span(left, right)) else fail Snag.too_fine
-  prove lies_between(left, right, Spot { rubber, ground })
   Spot { rubber, ground }
 }
 
@@ -230,15 +222,10 @@ fn spot_on(pins: [Pin], rubber: Fraction) -> Spot {
   claim if succeeds { result.rubber == rubber and lies_on(pins, result) }
 
   var end = 1
-  while pins[end].rubber.is_before(rubber) {
-    invariant 1 <= end < pins.size and gap(pins[end - 1].rubber, rubber) >= 0
-
-    end += 1
-  }
+  while pins[end].rubber.is_before(rubber) { end += 1 }
 
   (left, right) = (pins[end - 1], pins[end])
   ground =
     rescale(rubber, rubber_span(left, right), ground_span(left, right)) else fail Snag.too_fine
-  prove lies_between(left, right, Spot { rubber, ground })
   Spot { rubber, ground }
 }

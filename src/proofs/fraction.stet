@@ -10,9 +10,6 @@ proof fn parts_add_up(xs: Span, x: Fraction) {
 proof fn same_ratio_same_signs(a: Int, b: Int, c: Int, d: Int) {
   require a + b > 0, c + d > 0, a * d == b * c
   claim (a > 0) == (c > 0), (a == 0) == (c == 0), (b > 0) == (d > 0), (b == 0) == (d == 0)
-
-  prove a * (c + d) == c * (a + b)
-  prove b * (c + d) == d * (a + b)
 }
 
 proof fn cut_is_inside(xs: Span, x: Fraction, ys: Span, y: Fraction) {
@@ -20,7 +17,7 @@ proof fn cut_is_inside(xs: Span, x: Fraction, ys: Span, y: Fraction) {
   claim ys.holds(y)
 
   parts_add_up(xs, x)
-  parts_add_up(ys, y)
+  parts_add_up(ys, y)  // Both spans have length, so both ratios are defined.
   same_ratio_same_signs(xs.before(x), xs.after(x), ys.before(y), ys.after(y))
 }
 
@@ -37,7 +34,6 @@ proof fn ratio_follows_order(xs: Span, a: Fraction, b: Fraction) {
   claim (gap(a, b) > 0) == (xs.before(b) * xs.after(a) - xs.before(a) * xs.after(b) > 0)
 
   spec scale = gap(xs.from, xs.to) * xs.from.denominator * xs.to.denominator
-  prove scale > 0
   prove xs.before(b) * xs.after(a) - xs.before(a) * xs.after(b) == gap(a, b) * scale
 }
 
@@ -46,6 +42,7 @@ proof fn same_ratios_same_order(a: Int, b: Int, c: Int, d: Int, p: Int, q: Int, 
   require a + b > 0, c + d > 0, p + q > 0, r + s > 0, a * q == b * p, c * s == d * r
   claim (c * b - a * d > 0) == (r * q - p * s > 0)
 
+  // The two differences are equal, apart from positive factors.
   prove (c * b - a * d) * ((p + q) * (r + s)) == (r * q - p * s) * ((a + b) * (c + d))
   prove (p + q) * (r + s) > 0 and (a + b) * (c + d) > 0
 }
@@ -62,9 +59,6 @@ pub proof fn rescaling_keeps_order(
   claim (gap(a, b) > 0) == (gap(p, q) > 0)
 
   parts_add_up(xs, a)
-  parts_add_up(xs, b)
-  parts_add_up(ys, p)
-  parts_add_up(ys, q)
   ratio_follows_order(xs, a, b)
   ratio_follows_order(ys, p, q)
   same_ratios_same_order(

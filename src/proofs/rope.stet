@@ -39,7 +39,7 @@ proof fn is_within_section(left: Pin, right: Pin, spot: Spot) {
 
   pins_bound_their_section(left, right)
   section_agrees(left, right, left.spot(), spot)
-  section_agrees(left, right, spot, right.spot())
+  section_agrees(left, right, spot, right.spot())  // The same holds at the far end.
 }
 
 // A spot in an earlier section leads to one in a later section, by way of the pins between them.
@@ -49,7 +49,7 @@ proof fn sections_are_in_order(pins: [Pin], i: Int, a: Spot, j: Int, b: Spot) {
   claim agree(a, b)
 
   is_within_section(pins[i - 1], pins[i], a)
-  is_within_section(pins[j - 1], pins[j], b)
+  is_within_section(pins[j - 1], pins[j], b)  // This is the last link, from pins[j - 1] to b.
   leading_is_transitive(a, pins[i].spot(), pins[j - 1].spot())
   leading_is_transitive(a, pins[j - 1].spot(), b)
 }
