@@ -2,6 +2,16 @@ const hand: List<Card> = [:walk(:red, 7), :walk_any(6), :stretch, :release]
 
 expect deck().size == 78
 
+test "the deck has the cards that NOTES.md lists" {
+  for ant in Ant.all {
+    walks = deck().filter_map(card => if card is :walk(who, n) and who == ant { n } else { none })
+    expect walks.sorted() == [7, 7, 9, 9, 9, 11, 11, 13]
+  }
+
+  others = [Card.walk_any(6), :pin, :stretch, :release]
+  expect others.map(kind => deck().count(card => card == kind)) == [8, 8, 14, 8]
+}
+
 test "a move needs its own kind of card" {
   expect find_card(hand, :walk(:red, 7)) == 0
   expect find_card(hand, :walk(each(Ant.all), 6)) == 1
