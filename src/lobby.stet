@@ -55,7 +55,7 @@ fn Lobby.deliver(edit self, edit tx: Tx, room_name: Str) {
 pub fn Lobby.join(edit self, edit tx: Tx, room_name: Name, name: Name) -> Ticket {
   @players_joined += 1
   player = PlayerId { number: @players_joined }
-  @rooms.get_or_insert(room_name, Room(Random.below(Int.max_value()))).join(player, name)
+  @rooms.get_or_insert(room_name, Room()).join(player, name)
   @outboxes.put(player, Outbox {})
   @deliver(edit tx, room_name)
   Ticket { room: room_name, player }

@@ -14,3 +14,16 @@ test "nothing is kept once everybody has left, even in the middle of a race" {
   lobby.leave(edit tx, bob)
   expect lobby.rooms.is_empty() and lobby.outboxes.is_empty()
 }
+
+test "each room gets a deal of its own" {
+  var lobby = Lobby {}, tx = Tx.for_test(), hands = Set<Text>()
+  for room_name in [Name("attic"), "cellar", "attic"] {
+    ann = lobby.join(edit tx, room_name, "ann")
+    bob = lobby.join(edit tx, room_name, "bob")
+    lobby.hear(edit tx, ann, "start")
+    hands.add(lobby.take_outbox(ann.player).text.cut_text("Your cards:").1 else "")
+    for ticket in [ann, bob] { lobby.leave(edit tx, ticket) }
+  }
+
+  expect hands.size == 3
+}

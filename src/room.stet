@@ -1,12 +1,12 @@
 // The players who race together, and what each of them is told.
-import random
 import ./cards { Move }
 import ./commands { Command }
+import ./luck
 import ./payout
 import ./picture
 import ./race { Bet, Foul, PlayerCount, Race, max_players }
 import ./report
-import ./rope { Ant, Snag }
+import ./rope { Snag }
 
 const time_to_move = 2m
 const misses_until_away = 2  // in a row. After that, the race stops waiting for that player.
@@ -36,14 +36,13 @@ type Racer { id: PlayerId, name: Name }
 type Game { race: Race, racers: List<Racer>, deadline: MonotonicTime }
 
 pub type Room {
-  rng: random.Rng,
   players: List<Player> = [],
   game: Game? = none,
   races_started: Int = 0,
   unsent: List<Message> = [],
 }
 
-pub fn Room.new(seed: Int) -> Room { Room { rng: random.new(seed) } }
+pub fn Room.new() -> Room { Room {} }
 
 pub fn Room.is_empty(self) -> Bool { @players.is_empty() }
 
@@ -181,9 +180,7 @@ fn Room.look(edit self, id: PlayerId) {
 fn Room.start(edit self) {
   if @game is not none { fail Refusal.race_is_on }
   count = PlayerCount.of(@players.size) else fail Refusal.too_few
-  var deck = cards.deck()
-  @rng.shuffle(edit deck)
-  race = Race(count, deck)
+  race = Race(count, luck.shuffled_deck())
 
   // The first turn moves one player along with each race.
   racers = List.filled_by(count, seat => {
@@ -215,8 +212,7 @@ fn Room.play(edit self, seat: Int, move: Move) {
 fn Room.stand_in(edit self, seat: Int) {
   {
     if @current().race.bet(seat) is none {
-      ants = @rng.sample(Ant.all, 2)
-      @back(seat, Bet { first: ants[0], second: ants[1] })
+      @back(seat, luck.random_bet())
     } else {
       @play(seat, :discard(1))
     }

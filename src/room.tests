@@ -1,4 +1,18 @@
+import random
 import tasks
+import ./rope { Ant }
+
+// Makes the same draws whenever it has the same seed.
+shared type SeededLuck { rng: random.Rng }
+
+SeededLuck is Random {
+  fn below(edit self, n: Int) -> Int { @rng.below(n) }
+  fn bytes(edit self, n: Int) -> List<u8> { @rng.bytes(n) }
+}
+
+with Random = SeededLuck { rng: random.new(1) }
+
+fn reseed(seed: Int) { Random.rng = random.new(seed) }
 
 const ann = PlayerId { number: 1 }
 const bob = PlayerId { number: 2 }
@@ -15,8 +29,8 @@ fn Room.reply(edit self, id: PlayerId, line: Str) -> Text {
   text_for(@take_messages(), id)
 }
 
-fn room_for_two(seed: Int = 1) -> Room {
-  var room = Room(seed)
+fn room_for_two() -> Room {
+  var room = Room()
   room.join(ann, "ann")
   room.join(bob, "bob")
   room
@@ -43,7 +57,7 @@ fn Room.take_turn(edit self) {
 }
 
 test "commands at the wrong time are refused" {
-  var room = Room(1)
+  var room = Room()
   room.join(ann, "ann")
   expect room.reply(ann, "start") == "! A race needs at least two players."
   expect room.reply(ann, each("discard 1", "back red gold", "exact"))
@@ -130,6 +144,35 @@ test "someone who leaves before backing doesn't hold up the start" {
   expect text_for(room.take_messages(), ann).ends_with("Your turn.")
 }
 
+test "each race in a room gets a deal of its own" {
+  var room = room_for_two(), hands = Set<Text>()
+  for _ in 0..3 {
+    room.hear(ann, "start")
+    hands.add("{room.current().race.hand(0)}")
+    for id in [ann, bob] { room.hear(id, "back red gold") }
+    while room.game is not none { room.take_turn() }
+  }
+
+  expect hands.size == 3
+}
+
+test "a stand-in may back any two ants, whether its racer has left or run out of time" {
+  has_left = each(true, false)
+  var backed = Set<Text>()
+  for _ in 0..200 {
+    var room = room_for_two()
+    room.hear(ann, "start")
+    room.hear(ann, "back red gold")
+    if has_left { room.leave(bob) }
+    _ = tasks.sleep(time_to_move)
+    room.hurry()
+    bet = room.current().race.bet(1) else panic("the race has begun")
+    backed.add("{bet}")
+  }
+
+  expect backed.size == 20
+}
+
 type Who = Int where 1 <= it <= 3
 type Action = join | leave | start | back | look | exact | play_card(u8, u8) | discard | wait
 
@@ -177,7 +220,8 @@ test "whatever players do, a race only waits for someone who's here, and then en
   seed: u8,
   actions: List<(Who, Action)>,
 ) {
-  var room = room_for_two(seed)
+  reseed(seed)
+  var room = room_for_two()
   _ = room.reply(ann, "start")
   for (number, action) in actions {
     room.act(PlayerId { number }, action)
@@ -197,11 +241,10 @@ test "whatever players do, a race only waits for someone who's here, and then en
 
 // Returns all that bob and a watcher hear before the results. Ann only looks and discards.
 fn overheard(anns_card: cards.Card, anns_bet: Str, actions: [Action]) -> Text {
+  reseed(1)
   var room = room_for_two()
   room.hear(ann, "start")
-  var deck = cards.deck()
-  room.rng.shuffle(edit deck)
-  room.current().race = Race(2, deck + List.filled(5, anns_card))
+  room.current().race = Race(2, luck.shuffled_deck() + List.filled(5, anns_card))
   _ = room.take_messages()
   room.join(cy, "cy")
   room.hear(ann, anns_bet)
