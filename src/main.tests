@@ -86,6 +86,29 @@ test "a race is played to its end over the network" with scenarios {
   })
 }
 
+test "a player's cards and bet only go down their own connection" with scenarios {
+  with_server(() => {
+    names = ["ann", "bob", "cy"]
+    script = [
+      ("ann", "join ann"),
+      ("bob", "join bob\nstart"),
+      ("cy", "join cy"),
+      ("ann", "back blue black\nlook"),
+      ("bob", "back gold green"),
+      ("ann", "discard 1\nlook"),
+      ("cy", "look"),
+      ("bob", "discard 1"),
+    ]
+
+    var heard = Map<Text, Text>()
+    for (name, line) in script { heard.get_or_insert(name, "").add(send(name, "{line}\n")) }
+    all = names.map(name => heard[name] + receive(name))
+    expect all.map(text => text.count("Your cards:")) == [5, 2, 0]
+    expect all.map(text => text.count("blue and black")) == [4, 0, 0]
+    expect all.map(text => text.count("gold and green")) == [0, 1, 0]
+  })
+}
+
 test "a dropped connection passes its turns" with scenarios {
   with_server(() => {
     begin_race()

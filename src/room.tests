@@ -239,27 +239,89 @@ test "whatever players do, a race only waits for someone who's here, and then en
   expect room.game is none
 }
 
-// Returns all that bob and a watcher hear before the results. Ann only looks and discards.
-fn overheard(anns_card: cards.Card, anns_bet: Str, actions: [Action]) -> Text {
+// One version of ann's secrets. `seed` decides her bet if a stand-in makes it.
+data Secrets { card: cards.Card, bet: Text, seed: Int }
+
+const some_secrets = Secrets { card: :walk(:red, 7), bet: "red gold", seed: 1 }
+const other_secrets = Secrets { card: :walk(:blue, 9), bet: "black green", seed: 2 }
+
+// Every other card that ann gets is her secret one, and the rest go through all the kinds.
+fn deck_hiding(secret: cards.Card) -> List<cards.Card> {
+  shown = [cards.Card.pin, :stretch, :release, :walk_any(6)]
+  anns = List.filled_by(39, at => if at % 2 == 0 { secret } else { shown[at / 2 % 4] })
+  bobs = luck.shuffled_deck()
+  draws = List.filled_by(68, at => if at % 2 == 0 { anns[5 + at / 2] } else { bobs[5 + at / 2] })
+  draws.reversed() + bobs[..5] + anns[..5]
+}
+
+// Ann does all that anybody does, but she discards her secret card where she might have played it.
+fn Room.act_hiding(edit self, secrets: Secrets, action: Action) {
+  if not @is_here(ann) { return }
+  match action {
+    :back => @hear(ann, "back {secrets.bet}")
+    :play_card(card, _) if @current().race.hand(0).get(Int(card) % 5) == secrets.card => {
+      @hear(ann, "discard {card % 5 + 1}")
+    }
+    else => @act(ann, action)
+  }
+}
+
+fn is_result(text: Str) -> Bool {
+  text.starts_with("The race is over!") or text.starts_with("Sugar so far:")
+}
+
+// Returns all that bob and a watcher hear before the results.
+fn overheard(secrets: Secrets, actions: [(Who, Action)]) -> List<Message> {
   reseed(1)
   var room = room_for_two()
   room.hear(ann, "start")
-  room.current().race = Race(2, luck.shuffled_deck() + List.filled(5, anns_card))
+  room.current().race = Race(2, deck_hiding(secrets.card))
   _ = room.take_messages()
   room.join(cy, "cy")
-  room.hear(ann, anns_bet)
   room.hear(bob, "back red blue")
-  for action in actions {
-    for line in ["look", "discard 1"] { room.hear(ann, line) }
-    room.act(bob, action)
-    room.act(cy, action)
+  reseed(secrets.seed)
+  for (number, action) in actions {
+    id = PlayerId { number }
+    if id == ann { room.act_hiding(secrets, action) } else { room.act(id, action) }
+    if room.game is none { break }
   }
 
-  messages = room.take_messages().filter(message => message.to != ann)
-  messages.map(message => message.text).join("\n").cut_text("The race is over!").0
+  heard = room.take_messages().filter(message => message.to != ann)
+  if room.game is not none { return heard }
+  heard.filter(message => not is_result(message.text))
 }
 
-test "what the others hear doesn't depend on a player's cards or bet" (actions: List<Action>) {
-  expect overheard(:pin, "back red gold", actions)
-    == overheard(:walk(:blue, 9), "back black green", actions)
+test "what the others hear doesn't depend on a player's cards or bet" (
+  backs_first: Bool,
+  actions: List<(Who, Action)>,
+) {
+  var all = List<(Who, Action)>()
+  if backs_first { all.push((1, :back)) }
+  all.extend(actions)
+  expect overheard(some_secrets, all) == overheard(other_secrets, all)
+}
+
+// Generated runs seldom get this far.
+test "nor does it in a long race, in which she makes every kind of move, and then leaves" {
+  opening = each(Action.back, :wait)
+  var actions: List<(Who, Action)> = [(1, opening)]
+  for round in 0..30 {
+    (card, choice) = (u8(round % 3), u8(round + 1))
+    actions.extend([(1, :play_card(card, choice)), (1, :look), (1, :back), (1, :discard)])
+    actions.extend([
+      (2, :look),
+      (3, :look),
+      (3, :exact),
+      (2, if round == 9 { :wait } else { :discard }),
+    ])
+    if round == 19 { actions.push((3, :wait)) }
+  }
+
+  actions.push((1, :leave))
+  for _ in 0..10 { actions.push((2, :discard)) }
+  heard = overheard(some_secrets, actions)
+  expect heard == overheard(other_secrets, actions)
+  for deed in ["walks", "pins", "stretches", "releases", "discards", "has run out", "leaves"] {
+    expect text_for(heard, cy).contains("ann {deed}")
+  }
 }
