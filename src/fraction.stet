@@ -11,8 +11,16 @@ pub type Whole = Int where 0 <= it <= max_value
 type Denominator = Int where 1 <= it <= max_denominator
 type Numerator = Int where 0 <= it <= max_value * max_denominator
 
-// This module only makes fractions in lowest terms, so `==` compares their values.
 pub type Fraction { pub readonly numerator: Numerator, pub readonly denominator: Denominator }
+  // It's in lowest terms, so `==` compares values, as `equal_values_are_equal` shows.
+  claim gcd(@numerator, @denominator) == 1
+
+// The greatest common divisor of two numbers that aren't negative, by Euclid's algorithm.
+pub spec fn gcd(a: Int, b: Int) -> Int {
+  decreases max(b, 0)
+
+  if b <= 0 { a } else { gcd(b, a % b) }
+}
 
 pub fn whole(n: Whole) -> Fraction { Fraction { numerator: n, denominator: 1 } }
 
@@ -34,6 +42,7 @@ pub fn Fraction.plus_up_to(self, n: Whole, limit: Whole) -> Fraction {
 
   sum = @numerator + n * @denominator
   if sum >= limit * @denominator { return whole(limit) }
+  proof adding_keeps_gcd(@numerator, @denominator, n)
   Fraction { numerator: sum, denominator: @denominator }
 }
 
@@ -69,12 +78,25 @@ pub fn rescale(x: Fraction, xs: Span, ys: Span) -> Fraction? {
   proved require xs.has_length(), xs.holds(x), ys.has_length()
   claim if result is some(y) { ys.holds(y) and cut_alike(xs, x, ys, y) }
 
+  // It's only too fine if there's no Fraction at that point.
+  claim every y: Fraction {
+    if cut_alike(xs, x, ys, y) { result == y }
+  }
+
   // The answer is the average of ys's ends, each weighted by the part of xs that's away from it.
   before = times(scaled_gap(xs.from, x), xs.to.denominator)
   after = times(scaled_gap(x, xs.to), xs.from.denominator)
   low = times(times(after, ys.from.numerator), ys.to.denominator)
   high = times(times(before, ys.to.numerator), ys.from.denominator)
   weight = times(times(before.add(after), ys.from.denominator), ys.to.denominator)
+  proof parts_add_up(xs, x)
+  prove every y: Fraction {
+    cut_alike(xs, x, ys, y)
+      == (y.numerator * weight.value() == y.denominator * (low.value() + high.value()))
+  } by {
+    average_cuts(ys, y, before.value(), after.value())
+  }
+
   y = try in_lowest_terms(low.add(high), weight)
   proof cut_is_inside(xs, x, ys, y)
   y
@@ -98,19 +120,38 @@ fn scaled_gap(a: Fraction, b: Fraction) -> Nat {
 
 // Returns none if the fraction's terms are too large even then.
 fn in_lowest_terms(top: Nat, bottom: Nat) -> Fraction? {
+  proved require bottom.value() > 0
   claim if result is some(f) { f.numerator * bottom.value() == f.denominator * top.value() }
+  claim every f: Fraction {
+    if f.numerator * bottom.value() == f.denominator * top.value() { result == f }
+  }
 
-  common = top.gcd(bottom)
-  numerator = try Numerator.of(try divide_out(top, common).to_u64())
-  denominator = try Denominator.of(try divide_out(bottom, common).to_u64())
+  common = common_divisor(top, bottom)
+  proof gcd_reduces(top.value(), bottom.value())
+  prove every f: Fraction {
+    if f.numerator * bottom.value() == f.denominator * top.value() {
+      f.numerator == top.value() / common.value()
+        and f.denominator == bottom.value() / common.value()
+    }
+  } by {
+    lowest_terms_are_unique(f, top.value(), bottom.value())
+  }
+
+  numerator = try Numerator.of(try (top.div_rem(common) else never).quotient.to_u64())
+  denominator = try Denominator.of(try (bottom.div_rem(common) else never).quotient.to_u64())
   Fraction { numerator, denominator }
 }
 
-// The library's gcd isn't proved, so this makes sure that nothing is left over.
-fn divide_out(n: Nat, factor: Nat) -> Nat {
-  claim result.value() * factor.value() == n.value()
+// The library's gcd isn't proved.
+fn common_divisor(first: Nat, second: Nat) -> Nat {
+  claim result.value() == gcd(first.value(), second.value())
 
-  division = n.div_rem(factor) else panic("a gcd is positive")
-  if not division.remainder.is_zero() { panic("a gcd divides both numbers") }
-  division.quotient
+  var a = first, b = second
+  while a.div_rem(b) is some(division) {
+    invariant gcd(a.value(), b.value()) == gcd(first.value(), second.value())
+
+    (a, b) = (b, division.remainder)
+  }
+
+  a
 }

@@ -19,6 +19,8 @@ test "the closest two fractions are told apart" {
   expect a.is_before(b) and not b.is_before(a) and not a.is_before(a)
 }
 
+expect max_denominator == 10.pow(15)
+
 test "the finest fraction is tracked, and anything finer is refused" {
   expect rescale(over(1, max_denominator / 2), span(0, 2), span(0, 1)) == over(1, max_denominator)
   expect rescale(over(1, max_denominator / 2 + 1), span(0, 2), span(0, 1)) is none

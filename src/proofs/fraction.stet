@@ -1,10 +1,79 @@
 part of fraction
 
+proof fn gcd_scales(a: Int, b: Int, k: Int) {
+  require a >= 0, b >= 0, k > 0
+  claim gcd(k * a, k * b) == k * gcd(a, b)
+  decreases b
+
+  if b > 0 {
+    division_is_unique(k * a, k * b, a / b, k * (a % b))
+    gcd_scales(b, a % b, k)
+  }
+}
+
+proof fn gcd_divides(a: Int, b: Int) {
+  require a >= 0, b >= 0, a + b > 0
+  claim gcd(a, b) > 0, a % gcd(a, b) == 0, b % gcd(a, b) == 0
+  decreases b
+
+  if b > 0 {
+    gcd_divides(b, a % b)
+    spec g = gcd(a, b)
+    prove a == (a / b * (b / g) + a % b / g) * g
+    division_is_unique(a, g, a / b * (b / g) + a % b / g, 0)
+  }
+}
+
+// Dividing both terms by their gcd leaves the same value, in lowest terms.
+proof fn gcd_reduces(top: Int, bottom: Int) {
+  require top >= 0, bottom > 0
+  claim gcd(top, bottom) > 0
+  claim top / gcd(top, bottom) * bottom == bottom / gcd(top, bottom) * top
+  claim gcd(top / gcd(top, bottom), bottom / gcd(top, bottom)) == 1
+
+  gcd_divides(top, bottom)
+  spec g = gcd(top, bottom)
+  prove top == g * (top / g) and bottom == g * (bottom / g)
+  gcd_scales(top / g, bottom / g, g)
+}
+
+proof fn adding_keeps_gcd(top: Int, bottom: Int, n: Int) {
+  require top >= 0, bottom > 0, n >= 0
+  claim gcd(top + n * bottom, bottom) == gcd(top, bottom)
+
+  division_is_unique(top + n * bottom, bottom, top / bottom + n, top % bottom)
+}
+
+// Any other way to write a Fraction's value is a multiple of its terms.
+proof fn lowest_terms_are_unique(f: Fraction, top: Int, bottom: Int) {
+  require top >= 0, bottom > 0, f.numerator * bottom == f.denominator * top
+  claim top == f.numerator * gcd(top, bottom), bottom == f.denominator * gcd(top, bottom)
+
+  gcd_scales(f.numerator, f.denominator, bottom)
+  gcd_scales(top, bottom, f.denominator)
+}
+
+pub proof fn equal_values_are_equal(a: Fraction, b: Fraction) {
+  claim (a == b) == (gap(a, b) == 0)
+
+  if gap(a, b) == 0 { lowest_terms_are_unique(a, b.numerator, b.denominator) }
+}
+
 proof fn parts_add_up(xs: Span, x: Fraction) {
   require xs.has_length()
   claim xs.before(x) + xs.after(x) > 0
 
   prove xs.before(x) + xs.after(x) == gap(xs.from, xs.to) * x.denominator
+}
+
+// Only the weighted average of a span's ends cuts it in the ratio `before` : `after`.
+proof fn average_cuts(ys: Span, y: Fraction, before: Int, after: Int) {
+  claim after * ys.before(y) - before * ys.after(y)
+    == y.numerator * ((before + after) * ys.from.denominator * ys.to.denominator)
+      - y.denominator * (
+        after * ys.from.numerator * ys.to.denominator
+          + before * ys.to.numerator * ys.from.denominator
+      )
 }
 
 proof fn same_ratio_same_signs(a: Int, b: Int, c: Int, d: Int) {
