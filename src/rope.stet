@@ -123,6 +123,9 @@ pub fn Rope.walked(self, ant: Ant, steps: Steps) -> Rope {
 // Pins down whatever rubber lies over the mark. Nothing moves.
 pub fn Rope.pinned(self, mark: Mark) -> Rope {
   claim if succeeds { result.has_only_carried(self) }
+  claim if succeeds {
+    every ant: Ant { result.spot(ant) == @spot(ant) }
+  }
 
   var at = 0
   while @pins[at].mark < mark { at += 1 }
@@ -137,7 +140,13 @@ pub fn Rope.pinned(self, mark: Mark) -> Rope {
   }
 
   pins.insert(at, Pin { rubber: spot.rubber, mark })
-  @held_by(pins)
+  prove every ant in @spots { lies_on(pins, ant) } by {
+    pinning_moves_nothing(@pins, at, pins[at], ant)
+  }
+
+  rope = Rope { pins, spots: @spots }
+  proof same_rubber_same_order(self, rope)
+  rope
 }
 
 // Pulls two neighboring pins apart, each by `pull` unless it's an end of the rope. That squeezes

@@ -141,3 +141,77 @@ pub proof fn rescaling_keeps_order(
     ys.after(q),
   )
 }
+
+// The points where y * run == x * rise + offset.
+spec data Line { rise: Int, run: Int, offset: Int }
+
+spec fn Line.height_above(self, x: Fraction, y: Fraction) -> Int {
+  (x.numerator * @rise + x.denominator * @offset) * y.denominator
+    - y.numerator * x.denominator * @run
+}
+
+// The graph of the rescaling from `xs` to `ys`.
+spec fn graph(xs: Span, ys: Span) -> Line {
+  Line {
+    rise: gap(ys.from, ys.to) * xs.from.denominator * xs.to.denominator,
+    run: gap(xs.from, xs.to) * ys.from.denominator * ys.to.denominator,
+    offset: xs.to.numerator * ys.from.numerator * xs.from.denominator * ys.to.denominator
+      - xs.from.numerator * ys.to.numerator * xs.to.denominator * ys.from.denominator,
+  }
+}
+
+proof fn cuts_are_on_graph(xs: Span, x: Fraction, ys: Span, y: Fraction) {
+  claim graph(xs, ys).height_above(x, y) == xs.before(x) * ys.after(y) - xs.after(x) * ys.before(y)
+}
+
+proof fn slope_is_constant(line: Line, a: Fraction, b: Fraction, p: Fraction, q: Fraction) {
+  require line.height_above(a, p) == 0, line.height_above(b, q) == 0
+  claim gap(a, b) * p.denominator * q.denominator * line.rise
+    == gap(p, q) * a.denominator * b.denominator * line.run
+
+  prove gap(a, b) * p.denominator * q.denominator * line.rise
+      - gap(p, q) * a.denominator * b.denominator * line.run
+    == line.height_above(b, q) * a.denominator * p.denominator
+      - line.height_above(a, p) * b.denominator * q.denominator
+}
+
+proof fn same_slope_same_ratio(a: Int, b: Int, c: Int, d: Int, run: Int, rise: Int) {
+  require rise > 0, a * rise == c * run, b * rise == d * run
+  claim a * d == b * c
+
+  prove (a * d - b * c) * rise == d * (a * rise) - c * (b * rise)
+}
+
+proof fn line_cuts_alike(line: Line, xs: Span, x: Fraction, ys: Span, y: Fraction) {
+  require line.rise > 0, line.height_above(x, y) == 0
+  require line.height_above(xs.from, ys.from) == 0, line.height_above(xs.to, ys.to) == 0
+  claim cut_alike(xs, x, ys, y)
+
+  slope_is_constant(line, xs.from, x, ys.from, y)
+  slope_is_constant(line, x, xs.to, y, ys.to)
+  spec rise = line.rise * (ys.from.denominator * y.denominator * ys.to.denominator)
+  spec run = line.run * (xs.from.denominator * x.denominator * xs.to.denominator)
+  prove rise > 0
+  prove xs.before(x) * rise == ys.before(y) * run
+  prove xs.after(x) * rise == ys.after(y) * run
+  same_slope_same_ratio(xs.before(x), xs.after(x), ys.before(y), ys.after(y), run, rise)
+}
+
+// If `xs` is rescaled to `ys`, then each part of it is rescaled to the matching part.
+pub proof fn parts_are_cut_alike(
+  xs: Span,
+  x_part: Span,
+  x: Fraction,
+  ys: Span,
+  y_part: Span,
+  y: Fraction,
+) {
+  require ys.has_length(), cut_alike(xs, x, ys, y)
+  require cut_alike(xs, x_part.from, ys, y_part.from), cut_alike(xs, x_part.to, ys, y_part.to)
+  claim cut_alike(x_part, x, y_part, y)
+
+  cuts_are_on_graph(xs, x, ys, y)
+  cuts_are_on_graph(xs, x_part.from, ys, y_part.from)
+  cuts_are_on_graph(xs, x_part.to, ys, y_part.to)
+  line_cuts_alike(graph(xs, ys), x_part, x, y_part, y)
+}

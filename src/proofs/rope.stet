@@ -109,3 +109,67 @@ proof fn same_rubber_same_order(before: Rope, after: Rope) {
     measures_agree(after.pins, after.spot(ant), after.spot(other))
   }
 }
+
+// A spot that's strictly between two neighboring pins lies in no other section.
+proof fn lies_in_own_section(pins: [Pin], end: Int, spot: Spot) {
+  require is_taut(pins), 1 <= end < pins.size, lies_on(pins, spot)
+  require gap(whole(pins[end - 1].mark), spot.ground) > 0,
+    gap(spot.ground, whole(pins[end].mark)) > 0
+  claim lies_between(pins[end - 1], pins[end], spot)
+
+  prove every i in 1..pins.size {
+    if lies_between(pins[i - 1], pins[i], spot) { i == end }
+  } by {
+    if i < end {
+      fraction.order_is_transitive(spot.ground, whole(pins[i].mark), whole(pins[end - 1].mark))
+    }
+
+    if i > end {
+      fraction.order_is_transitive(whole(pins[end].mark), whole(pins[i - 1].mark), spot.ground)
+    }
+  }
+}
+
+// A pin within a section leaves the same tension on both sides of it.
+proof fn section_splits(left: Pin, pin: Pin, right: Pin, spot: Spot) {
+  require comes_before(left, right), lies_between(left, right, pin.spot())
+  require lies_between(left, right, spot)
+  claim lies_between(left, pin, spot) or lies_between(pin, right, spot)
+
+  pins_bound_their_section(left, right)
+  section_agrees(left, right, pin.spot(), spot)
+  spec rubber = rubber_span(left, right)
+  spec ground = ground_span(left, right)
+  fraction.parts_are_cut_alike(
+    rubber,
+    rubber_span(left, pin),
+    spot.rubber,
+    ground,
+    ground_span(left, pin),
+    spot.ground,
+  )
+  fraction.parts_are_cut_alike(
+    rubber,
+    rubber_span(pin, right),
+    spot.rubber,
+    ground,
+    ground_span(pin, right),
+    spot.ground,
+  )
+}
+
+proof fn pinning_moves_nothing(pins: [Pin], at: Int, pin: Pin, spot: Spot) {
+  require is_taut(pins), 1 <= at < pins.size, pins[at - 1].mark < pin.mark < pins[at].mark
+  require lies_on(pins, pin.spot()), lies_on(pins, spot)
+  claim lies_on(pins[..at] + [pin] + pins[at..], spot)
+
+  spec after = pins[..at] + [pin] + pins[at..]
+  lies_in_own_section(pins, at, pin.spot())
+  prove every i in 1..pins.size {
+    if lies_between(pins[i - 1], pins[i], spot) {
+      lies_between(after[i - 1], after[i], spot) or lies_between(after[i], after[i + 1], spot)
+    }
+  } by {
+    if i == at { section_splits(pins[at - 1], pin, pins[at], spot) }
+  }
+}
