@@ -5,7 +5,7 @@
 // Between two neighboring pins the tension is even, so there each measure is linear in the other.
 import ./fraction { Fraction, Span, cut_alike, gap, rescale, whole }
 
-part proofs/rope
+part moves, proofs/rope
 
 pub const length = 60  // centimeters of ground from the nest to the sugar
 
@@ -94,37 +94,38 @@ pub fn Rope.is_behind(self, ant: Ant, other: Ant) -> Bool {
 
 // Walks an ant toward the sugar, where it stops.
 pub fn Rope.walked(self, ant: Ant, steps: Steps) -> Rope {
-  // The ant covers exactly that much ground, whatever the pins are, unless it reaches the sugar.
-  claim if succeeds {
-    from = @spot(ant).ground
-    to = result.spot(ant).ground
-    to.numerator * from.denominator
-      == min(from.numerator + steps * from.denominator, length * from.denominator) * to.denominator
+  claim (succeeds or fails :too_fine) == not @is_home(ant)
+  claim if succeeds { result.is_walked(self, ant, steps) }
+  claim if fails :too_fine {
+    every after: Rope { not after.is_walked(self, ant, steps) }
   }
 
   // A walk never loses rubber, so no release can show it to have been a step backward.
   claim if succeeds { @spot(ant).rubber.is_before(result.spot(ant).rubber) }
-  claim if succeeds { result.pins == @pins }
-  claim if succeeds {
-    every other: Ant {
-      if other != ant { result.spot(other) == @spot(other) }
-    }
-  }
-
-  claim if @is_home(ant) { fails }
 
   if @is_home(ant) { fail Snag.already_home }
+  ground = @spot(ant).ground.plus_up_to(steps, length)
+  prove every after: Rope {
+    if after.is_walked(self, ant, steps) { after.spot(ant).ground == ground }
+  } by {
+    fraction.equal_values_are_equal(after.spot(ant).ground, ground)
+  }
+
   var spots = @spots
-  spots[Int(ant)] = spot_over(@pins, @spot(ant).ground.plus_up_to(steps, length))
+  spots[Int(ant)] = spot_over(@pins, ground)
   proof measures_agree(@pins, @spot(ant), spots[Int(ant)])
   Rope { pins: @pins, spots }
 }
 
 // Pins down whatever rubber lies over the mark. Nothing moves.
 pub fn Rope.pinned(self, mark: Mark) -> Rope {
-  claim if succeeds { result.has_only_carried(self) }
+  claim (succeeds or fails :too_fine) == not @has_pin(mark)
   claim if succeeds {
-    every ant: Ant { result.spot(ant) == @spot(ant) }
+    result.is_pinned(self, mark) and result.has_only_carried(self)
+  }
+
+  claim if fails :too_fine {
+    every after: Rope { not after.is_pinned(self, mark) }
   }
 
   var at = 0
@@ -152,7 +153,11 @@ pub fn Rope.pinned(self, mark: Mark) -> Rope {
 // Pulls two neighboring pins apart, each by `pull` unless it's an end of the rope. That squeezes
 // the sections on either side.
 pub fn Rope.stretched(self, left: Mark, right: Mark, pull: Steps) -> Rope {
-  claim if succeeds { result.has_only_carried(self) }
+  claim (succeeds or fails :too_fine) == @can_stretch(left, right, pull)
+  claim if succeeds { result.is_stretched(self, left, right, pull) }
+  claim if fails :too_fine {
+    every after: Rope { not after.is_stretched(self, left, right, pull) }
+  }
 
   at = @find_pin(left)
   if @find_pin(right) != at + 1 { fail Snag.not_neighbors }
@@ -169,12 +174,20 @@ pub fn Rope.stretched(self, left: Mark, right: Mark, pull: Steps) -> Rope {
     pins[at + 1].mark = right + pull
   }
 
+  prove every after: Rope {
+    if after.is_stretched(self, left, right, pull) { after.pins == pins }
+  }
+
   @held_by(pins)
 }
 
 // Takes a pin out, so that the tension evens out between its neighbors.
 pub fn Rope.released(self, mark: Mark) -> Rope {
-  claim if succeeds { result.has_only_carried(self) }
+  claim (succeeds or fails :too_fine) == @can_release(mark)
+  claim if succeeds { result.is_released(self, mark) }
+  claim if fails :too_fine {
+    every after: Rope { not after.is_released(self, mark) }
+  }
 
   if mark == 0 or mark == length { fail Snag.fixed_end }
   var pins = @pins
@@ -190,6 +203,9 @@ fn Rope.find_pin(self, mark: Mark) -> Int {
 fn Rope.held_by(self, take pins: List<Pin>) -> Rope {
   proved require is_taut(pins)
   claim if succeeds { result.pins == old pins and result.has_only_carried(self) }
+  claim if fails {
+    fails :too_fine and any spot in @spots { is_too_fine_on(old pins, spot.rubber) }
+  }
 
   var spots = List<Spot>()
   for at, spot in @spots {
@@ -215,25 +231,45 @@ fn ground_span(left: Pin, right: Pin) -> Span {
 fn spot_over(pins: [Pin], ground: Fraction) -> Spot {
   proved require is_taut(pins), gap(ground, whole(length)) >= 0
   claim if succeeds { result.ground == ground and lies_on(pins, result) }
+  claim if fails {
+    fails :too_fine and every spot: Spot { spot.ground != ground or not lies_on(pins, spot) }
+  }
 
   var end = 1
   while whole(pins[end].mark).is_before(ground) { end += 1 }
 
   (left, right) = (pins[end - 1], pins[end])
+  prove every spot: Spot {
+    if spot.ground == ground and lies_on(pins, spot) { lies_between(left, right, spot) }
+  } by {
+    lies_in_own_section(pins, end, spot)
+  }
+
   rubber =
     rescale(ground, ground_span(left, right), rubber_span(left, right)) else fail Snag.too_fine
   Spot { rubber, ground }
+}
+
+spec fn is_too_fine_on(pins: [Pin], rubber: Fraction) -> Bool {
+  every spot: Spot { spot.rubber != rubber or not lies_on(pins, spot) }
 }
 
 // Finds the ground that lies under a bit of rubber.
 fn spot_on(pins: [Pin], rubber: Fraction) -> Spot {
   proved require is_taut(pins), gap(rubber, whole(length)) >= 0
   claim if succeeds { result.rubber == rubber and lies_on(pins, result) }
+  claim if fails { fails :too_fine and is_too_fine_on(pins, rubber) }
 
   var end = 1
   while pins[end].rubber.is_before(rubber) { end += 1 }
 
   (left, right) = (pins[end - 1], pins[end])
+  prove every spot: Spot {
+    if spot.rubber == rubber and lies_on(pins, spot) { lies_between(left, right, spot) }
+  } by {
+    lies_in_own_section(pins, end, spot)
+  }
+
   ground =
     rescale(rubber, rubber_span(left, right), ground_span(left, right)) else fail Snag.too_fine
   Spot { rubber, ground }

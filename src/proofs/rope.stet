@@ -1,7 +1,5 @@
 part of rope
 
-spec fn Pin.spot(self) -> Spot { Spot { rubber: @rubber, ground: whole(@mark) } }
-
 // `a` is before `b` by one measure just if it is by the other, and likewise the other way around.
 spec fn agree(a: Spot, b: Spot) -> Bool {
   (gap(a.rubber, b.rubber) > 0) == (gap(a.ground, b.ground) > 0)
@@ -110,22 +108,31 @@ proof fn same_rubber_same_order(before: Rope, after: Rope) {
   }
 }
 
-// A spot that's strictly between two neighboring pins lies in no other section.
+// A spot that's between two neighboring pins by either measure lies in their section.
 proof fn lies_in_own_section(pins: [Pin], end: Int, spot: Spot) {
   require is_taut(pins), 1 <= end < pins.size, lies_on(pins, spot)
-  require gap(whole(pins[end - 1].mark), spot.ground) > 0,
-    gap(spot.ground, whole(pins[end].mark)) > 0
+  require ground_span(pins[end - 1], pins[end]).holds(spot.ground)
+    or rubber_span(pins[end - 1], pins[end]).holds(spot.rubber)
   claim lies_between(pins[end - 1], pins[end], spot)
 
+  spec left = pins[end - 1]
+  spec right = pins[end]
+  pin_agrees(pins, end - 1, spot)
+  pin_agrees(pins, end, spot)
+  pins_bound_their_section(left, right)
+
+  // If it's in another section too, then it's at the pin that the two share.
   prove every i in 1..pins.size {
-    if lies_between(pins[i - 1], pins[i], spot) { i == end }
+    if lies_between(pins[i - 1], pins[i], spot) { lies_between(left, right, spot) }
   } by {
     if i < end {
-      fraction.order_is_transitive(spot.ground, whole(pins[i].mark), whole(pins[end - 1].mark))
-    }
-
-    if i > end {
-      fraction.order_is_transitive(whole(pins[end].mark), whole(pins[i - 1].mark), spot.ground)
+      fraction.order_is_transitive(spot.ground, whole(pins[i].mark), whole(left.mark))
+      fraction.equal_values_are_equal(spot.ground, whole(left.mark))
+      fraction.equal_values_are_equal(spot.rubber, left.rubber)
+    } else if i > end {
+      fraction.order_is_transitive(whole(right.mark), whole(pins[i - 1].mark), spot.ground)
+      fraction.equal_values_are_equal(spot.ground, whole(right.mark))
+      fraction.equal_values_are_equal(spot.rubber, right.rubber)
     }
   }
 }
