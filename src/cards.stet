@@ -38,9 +38,25 @@ pub fn Card.allows(self, move: Move) -> Bool {
   }
 }
 
+// True if the move may use up the hand's card at this position.
+pub spec fn pays_for(hand: [Card], at: Int, move: Move) -> Bool {
+  if at < 0 or at >= hand.size { return false }
+  if move is :discard(number) { return number == at + 1 }
+  match hand[at] {
+    :walk(ant, steps) => move == :walk(ant, steps)
+    :walk_any(steps) => move is :walk(_, taken) and taken == steps
+    :pin => move is :pin(_)
+    :stretch => move is :stretch(_, _, pull) and pull <= 8
+    :release => move is :release(_)
+  }
+}
+
 // Returns the position of the card that the move would use up.
 pub fn find_card(hand: [Card], move: Move) -> Int? {
-  claim if result is some(at) { 0 <= at < hand.size and hand[at].allows(move) }
+  claim if result is some(at) { pays_for(hand, at, move) }
+  claim if result is none {
+    every at in 0..hand.size { not pays_for(hand, at, move) }
+  }
 
   if move is :discard(number) {
     return if 1 <= number <= hand.size { number - 1 } else { none }

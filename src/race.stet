@@ -1,6 +1,6 @@
 // One race, from the deal to the finish. Players are known here only by their seats, from 0.
 import ./cards { Card, Move }
-import ./rope { Ant, Rope }
+import ./rope { Ant, Rope, Snag }
 
 pub const min_players = 2
 pub const max_players = 5
@@ -67,18 +67,54 @@ pub fn Race.back(edit self, seat: Int, bet: Bet) {
   @bets[seat] = bet
 }
 
+spec fn Race.is_legal(self, seat: Int, move: Move) -> Bool {
+  @phase() == :turn(seat)
+    and (any at in 0..@hands[seat].size { cards.pays_for(@hands[seat], at, move) })
+    and match move {
+      :walk(ant, _) => not @rope.is_home(ant)
+      :pin(mark) => not @rope.has_pin(mark)
+      :stretch(left, right, pull) => @rope.can_stretch(left, right, pull)
+      :release(mark) => @rope.can_release(mark)
+      :discard(_) => true
+    }
+}
+
+spec fn leads_to(before: Rope, move: Move, after: Rope) -> Bool {
+  match move {
+    :walk(ant, steps) => after.is_walked(before, ant, steps)
+    :pin(mark) => after.is_pinned(before, mark)
+    :stretch(left, right, pull) => after.is_stretched(before, left, right, pull)
+    :release(mark) => after.is_released(before, mark)
+    :discard(_) => after == before
+  }
+}
+
 // Makes a move, replaces its card from the deck and passes the turn on.
 pub fn Race.play(edit self, seat: Int, move: Move) {
   claim if fails { identical(self, old self) }
-  claim if succeeds {
-    old @phase() == :turn(seat) and (old @hands[seat]).any(card => card.allows(move))
+
+  // A legal move is accepted unless it's too fine, and no other is.
+  claim (succeeds or fails Snag.too_fine) == old @is_legal(seat, move)
+  claim if succeeds { leads_to(old @rope, move, @rope) }
+  claim if fails Snag.too_fine {
+    every after: Rope { not leads_to(old @rope, move, after) }
   }
 
   claim if succeeds and move is not :walk(_, _) {
     @rope.has_only_carried(old @rope) and @home == old @home
   }
 
-  claim if succeeds and move is :walk(ant, steps) { @rope == (old @rope).walked(ant, steps) }
+  // It costs one card that fits it, the top of the deck replaces that, and the next seat plays.
+  claim if succeeds {
+    hand = old @hands[seat]
+    any at in 0..hand.size {
+      cards.pays_for(hand, at, move)
+        and @hands == (old @hands).with_item_at(seat, hand.without(at) + (old @deck)[@deck.size..])
+    }
+  }
+
+  claim if succeeds { @deck == (old @deck)[..max(old @deck.size - 1, 0)] }
+  claim if succeeds { @turn == (seat + 1) % @hands.size }
   claim @bets == old @bets and (old @home).is_prefix_of(@home)
 
   // A player always has a move, and each move brings the end nearer.
