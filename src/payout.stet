@@ -17,6 +17,12 @@ fn home_before(race: Race, ant: Ant) -> Int { race.home.find(ant) else race.home
 
 // An ant beats another by getting home first, or else by being further along the rope.
 pub fn beats(race: Race, ant: Ant, other: Ant) -> Bool {
+  claim if race.rope.is_home(ant) and race.rope.is_home(other) {
+    result == any i in 0..race.home.size { race.home[i] == ant and race.home[i + 1..].has(other) }
+  } else {
+    result == race.rope.is_behind(other, ant)
+  }
+
   (mine, theirs) = (home_before(race, ant), home_before(race, other))
   mine < theirs or (mine == theirs and race.rope.is_behind(other, ant))
 }

@@ -2,6 +2,8 @@
 import ./cards { Card, Move }
 import ./rope { Ant, Rope, Snag }
 
+part proofs/race
+
 pub const min_players = 2
 pub const max_players = 5
 const hand_size = 5
@@ -30,14 +32,50 @@ pub type Race {
   turn: Size = 0,
 }
   claim @turn < @hands.size and @bets.size == @hands.size
+  // `home` lists just the ants that are at the sugar, each once.
+  claim every ant: Ant {
+    @home.count_of(ant) == if @rope.is_home(ant) { 1 } else { 0 }
+  }
+  // Hands are full until the deck runs out, and then they shrink in turn.
+  claim @deck.is_empty() or every hand in @hands { hand.size == hand_size }
+  claim every seat, hand in @hands {
+    every other, other_hand in @hands {
+      if plays_sooner(@turn, seat, other) { 0 <= hand.size - other_hand.size <= 1 }
+    }
+  }
+
+// Turns go up from `turn` to the last seat, and then on from the first.
+spec fn plays_sooner(turn: Int, seat: Int, other: Int) -> Bool {
+  turn <= seat < other or other < turn <= seat or seat < other < turn
+}
 
 // Deals from the end of the deck.
 pub fn Race.new(players: PlayerCount, take deck: List<Card>) -> Race {
   require deck.size >= players * hand_size
+  claim result.turn == 0 and result.bets.size == players and result.bets.all(bet => bet is none)
+  claim result.rope == Rope(start_mark) and result.home == []
+
+  // Each card is in one place.
+  claim result.deck == (old deck)[..old deck.size - players * hand_size]
+  claim every seat, hand in result.hands { hand == dealt(old deck, seat) }
+  claim result.cards_left() == old deck.size
 
   var hands = List<List<Card>>()
-  for _ in 0..players { hands.push(deck.split_off(deck.size - hand_size)) }
+  for seat in 0..players {
+    invariant hands.size == seat and deck == (old deck)[..old deck.size - seat * hand_size]
+    invariant every at, hand in hands { hand == dealt(old deck, at) }
+    invariant deck.size + hands.sum(hand => hand.size) == old deck.size
+
+    hands.push(deck.split_off(deck.size - hand_size))
+  }
+
   Race { rope: Rope(start_mark), hands, bets: List.filled(players, none), deck }
+}
+
+spec fn dealt(deck: [Card], seat: Int) -> [Card] {
+  require 0 <= seat and (seat + 1) * hand_size <= deck.size
+
+  deck[deck.size - (seat + 1) * hand_size..deck.size - seat * hand_size]
 }
 
 pub fn Race.hand(self, seat: Int) -> [Card] { @hands[seat] }
@@ -47,6 +85,16 @@ pub fn Race.bet(self, seat: Int) -> Bet? { @bets[seat] }
 pub fn Race.cards_left(self) -> Int { @deck.size + @hands.sum(hand => hand.size) }
 
 pub fn Race.phase(self) -> Phase {
+  claim (result == :backing) == any bet in @bets { bet is none }
+
+  // Once it has begun, a race ends just when three ants are at the sugar or no card is left.
+  claim if result != :backing {
+    (result == :over)
+      == (Ant.all.count(ant => @rope.is_home(ant)) >= 3
+        or (@deck.is_empty() and every hand in @hands { hand.is_empty() }))
+  }
+
+  proof counts_add_up(@home)
   if @bets.any(bet => bet is none) { return :backing }
 
   // Turns go around, so the hands all run out in the same round.
