@@ -2,7 +2,7 @@
 import ./cards { Card, Move }
 import ./rope { Ant, Rope, Snag }
 
-part proofs/race
+part likeness, proofs/race
 
 pub const min_players = 2
 pub const max_players = 5
@@ -78,6 +78,8 @@ spec fn dealt(deck: [Card], seat: Int) -> [Card] {
   deck[deck.size - (seat + 1) * hand_size..deck.size - seat * hand_size]
 }
 
+pub spec fn Race.seat_count(self) -> Int { @hands.size }
+
 pub fn Race.hand(self, seat: Int) -> [Card] { @hands[seat] }
 pub fn Race.bet(self, seat: Int) -> Bet? { @bets[seat] }
 
@@ -101,6 +103,19 @@ pub fn Race.phase(self) -> Phase {
   if @home.size >= ants_home_to_end or @hands[@turn].is_empty() { :over } else { :turn(@turn) }
 }
 
+// The seats whose bet or move the race is waiting for.
+pub fn Race.awaited_seats(self) -> List<Int> {
+  match @phase() {
+    :backing => unbacked(@bets.map(bet => bet is none))
+    :turn(seat) => [seat]
+    :over => []
+  }
+}
+
+fn unbacked(is_missing: [Bool]) -> List<Int> {
+  List.filled_by(is_missing.size, seat => seat).filter(seat => is_missing[seat])
+}
+
 pub fn Race.back(edit self, seat: Int, bet: Bet) {
   require 0 <= seat < @bets.size
 
@@ -116,15 +131,13 @@ pub fn Race.back(edit self, seat: Int, bet: Bet) {
 }
 
 spec fn Race.is_legal(self, seat: Int, move: Move) -> Bool {
-  @phase() == :turn(seat)
-    and (any at in 0..@hands[seat].size { cards.pays_for(@hands[seat], at, move) })
-    and match move {
-      :walk(ant, _) => not @rope.is_home(ant)
-      :pin(mark) => not @rope.has_pin(mark)
-      :stretch(left, right, pull) => @rope.can_stretch(left, right, pull)
-      :release(mark) => @rope.can_release(mark)
-      :discard(_) => true
-    }
+  @phase() == :turn(seat) and @has_card_for(seat, move) and match move {
+    :walk(ant, _) => not @rope.is_home(ant)
+    :pin(mark) => not @rope.has_pin(mark)
+    :stretch(left, right, pull) => @rope.can_stretch(left, right, pull)
+    :release(mark) => @rope.can_release(mark)
+    :discard(_) => true
+  }
 }
 
 spec fn leads_to(before: Rope, move: Move, after: Rope) -> Bool {
@@ -135,6 +148,11 @@ spec fn leads_to(before: Rope, move: Move, after: Rope) -> Bool {
     :release(mark) => after.is_released(before, mark)
     :discard(_) => after == before
   }
+}
+
+spec fn Race.has_card_for(self, seat: Int, move: Move) -> Bool {
+  0 <= seat < @hands.size
+    and any at in 0..@hands[seat].size { cards.pays_for(@hands[seat], at, move) }
 }
 
 // Makes a move, replaces its card from the deck and passes the turn on.
@@ -163,11 +181,20 @@ pub fn Race.play(edit self, seat: Int, move: Move) {
 
   claim if succeeds { @deck == (old @deck)[..max(old @deck.size - 1, 0)] }
   claim if succeeds { @turn == (seat + 1) % @hands.size }
+
   claim @bets == old @bets and (old @home).is_prefix_of(@home)
 
   // A player always has a move, and each move brings the end nearer.
   claim if old @phase() == :turn(seat) and move == :discard(1) { succeeds }
   claim if succeeds { @cards_left() == old @cards_left() - 1 }
+
+  // All that shows of the outcome depends on no secret, but for whether the mover has the card.
+  claim if succeeds { @is_seen_to_follow(old self, move) }
+  claim succeeds == old @accepts(seat, move)
+  claim if fails Foul(foul) { old @foul(seat, move) == foul }
+  claim if fails Snag(reason) {
+    old @foul(seat, move) is none and snag(old @rope, move) == reason
+  }
 
   if @phase() == :backing { fail Foul.still_backing }
   if @phase() != :turn(seat) { fail Foul.not_your_turn }

@@ -1,16 +1,27 @@
-// Puts a race into words. Only `secrets` and `results` read a player's cards or bet.
-import ./cards { Move }
+// Puts a race into words. Only `secrets` and `results` are given a player's cards or bet.
+import ./cards { Card, Move }
 import ./payout
 import ./picture { ordinal }
-import ./race { Race }
-import ./rope { Ant }
+import ./race { Bet, Phase, Race }
+import ./rope { Ant, Rope }
 
-pub fn board(race: Race) -> Text {
-  "\n{picture.draw(race.rope, race.home)}\n{race.cards_left().with_noun("card", "cards")} left to play."
+pub fn board(rope: Rope, home: [Ant], cards_left: Int) -> Text {
+  "\n{picture.draw(rope, home)}\n{cards_left.with_noun("card", "cards")} left to play."
 }
 
-// Says what a player did, once the move has been made. A discarded card stays secret.
-pub fn move_made(name: Str, move: Move, home: [Ant]) -> Text {
+pub fn waiting_for(names: [Text], seats: [Int], phase: Phase) -> Text {
+  awaited = seats.map(seat => names[seat]).join(", ")
+  "Waiting for {awaited} to {if phase == :backing { "back" } else { "play" }}."
+}
+
+// Says what a player did, once the move has been made, and shows the rope if they moved it.
+pub fn turn_taken(name: Str, move: Move, rope: Rope, home: [Ant], cards_left: Int) -> Text {
+  deed = move_made(name, move, home)
+  if move is :discard(_) { deed } else { "{deed}\n{board(rope, home, cards_left)}" }
+}
+
+// A discarded card stays secret.
+fn move_made(name: Str, move: Move, home: [Ant]) -> Text {
   match move {
     :walk(ant, _) if home.has(ant) => "{name} walks {ant.name} to the sugar!"
     :walk(ant, steps) => "{name} walks {ant.name} {steps} steps."
@@ -21,13 +32,12 @@ pub fn move_made(name: Str, move: Move, home: [Ant]) -> Text {
   }
 }
 
-// For that seat's player alone.
-pub fn secrets(race: Race, seat: Int) -> Text {
-  hand = race.hand(seat)
+// For their owner alone.
+pub fn secrets(hand: [Card], backed: Bet?) -> Text {
   numbered = List.filled_by(hand.size, at => "{at + 1}) {hand[at]}".pad_end(19))
   rows = numbered.chunks(3).map(row => "{row.join("").trim_end()}")  // to fit in 80 columns
   cards = "Your cards: {if hand.is_empty() { "none" } else { rows.join("\n            ") }}"
-  bet = race.bet(seat) else return "{cards}\nBack two ants in secret, as in: back red gold"
+  bet = backed else return "{cards}\nBack two ants in secret, as in: back red gold"
   "You back {bet.first.name} and {bet.second.name}.\n{cards}"
 }
 

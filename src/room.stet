@@ -8,6 +8,8 @@ import ./race { Bet, Foul, PlayerCount, Race, max_players }
 import ./report
 import ./rope { Snag }
 
+part secrecy, proofs/secrecy
+
 const time_to_move = 2m
 const misses_until_away = 2  // in a row. After that, the race stops waiting for that player.
 
@@ -33,7 +35,9 @@ type Player { id: PlayerId, name: Name, sugar: Int = 0, misses: Int = 0 }
 
 // A racer keeps their seat even if they leave the room.
 type Racer { id: PlayerId, name: Name }
+
 type Game { race: Race, racers: List<Racer>, deadline: MonotonicTime }
+  claim @racers.size == @race.seat_count()
 
 pub type Room {
   players: List<Player> = [],
@@ -60,7 +64,7 @@ fn Room.tell(edit self, id: PlayerId, text: Str) {
 }
 
 fn Room.tell_everyone(edit self, text: Str) {
-  for player in @players { @unsent.push(Message { to: player.id, text }) }
+  @unsent.append(@players.map(player => Message { to: player.id, text }))
 }
 
 fn Room.player(self, id: PlayerId) -> edit Player {
@@ -71,18 +75,13 @@ fn Room.current(self) -> edit Game { @game else panic("the caller has checked th
 
 fn Game.seat_of(self, id: PlayerId) -> Int? { @racers.find_where(racer => racer.id == id) }
 
-fn Game.is_waiting_for(self, seat: Int) -> Bool {
-  @race.bet(seat) is none or @race.phase() == :turn(seat)
-}
-
-fn Game.awaited_seats(self) -> List<Int> {
-  List.filled_by(@racers.size, seat => seat).filter(seat => @is_waiting_for(seat))
-}
+fn Game.names(self) -> List<Text> { @racers.map(racer => racer.name) }
 
 fn Game.status(self) -> Text {
-  names = @awaited_seats().map(seat => @racers[seat].name).join(", ")
-  "Waiting for {names} to {if @race.phase() == :backing { "back" } else { "play" }}."
+  report.waiting_for(@names(), @race.awaited_seats(), @race.phase())
 }
+
+fn Game.secrets(self, seat: Int) -> Text { report.secrets(@race.hand(seat), @race.bet(seat)) }
 
 fn Room.roll_call(self) -> Text {
   "Here now: {@players.map(player => player.name).join(", ")}."
@@ -107,7 +106,9 @@ pub fn Room.leave(edit self, id: PlayerId) {
   name = @player(id).name
   @players.retain(player => player.id != id)
   @tell_everyone("{name} leaves.")
-  if @game is some(game) and game.seat_of(id) is some(seat) and game.is_waiting_for(seat) {
+  if @game is some(game)
+      and game.seat_of(id) is some(seat)
+      and game.race.awaited_seats().has(seat) {
     @stand_in(seat)
     @move_on()
   }
@@ -117,26 +118,48 @@ pub fn Room.is_overdue(self) -> Bool { @game is some(game) and Clock.monotonic()
 
 // Acts for each racer who has run out of time.
 pub fn Room.hurry(edit self) {
-  if not @is_overdue() { return }
-  for seat in @current().awaited_seats() {
-    Racer { id, name } = copy @current().racers[seat]
-    @player(id).misses += 1
-    @tell_everyone("{name} has run out of time.")
-    if not @is_playing(id) {
-      @tell(id, "Your turns will be passed until you type something.")
-    }
+  while @is_overdue() { @time_out() }
+}
 
-    @stand_in(seat)
+fn Room.time_out(edit self) {
+  seat = @current().race.awaited_seats()[0]
+  Racer { id, name } = copy @current().racers[seat]
+  @player(id).misses += 1
+  @tell_everyone("{name} has run out of time.")
+  if not @is_playing(id) {
+    @tell(id, "Your turns will be passed until you type something.")
   }
 
+  @stand_in(seat)
   @move_on()
 }
 
 // Acts on a line that a player typed, or tells them alone why not.
 pub fn Room.hear(edit self, id: PlayerId, line: Str) {
+  // Nothing but `answer` acts on a command, so what's proved of that holds for the line.
+  claim Room.answer.calls.size <= 1
+  claim before Room.answer(room, sender, command) {
+    sender == id and commands.parse(line) == command and has_only_heard(room, old self, id, [])
+  }
+
+  claim every Room.answer(room, _, _) returned _ { identical(room, self) }
+
+  // Any other line is ignored, or refused in private.
+  claim if line.is_blank() {
+    has_only_heard(self, old self, id, [])
+  } else if commands.parse(line) is none {
+    has_only_heard(self, old self, id, [Message { to: id, text: "! {commands.usage(line)}" }])
+  } else {
+    Room.answer called
+  }
+
   @player(id).misses = 0
   if line.is_blank() { return }
   command = commands.parse(line) else return @tell(id, "! {commands.usage(line)}")
+  @answer(id, command)
+}
+
+fn Room.answer(edit self, id: PlayerId, command: Command) {
   @obey(id, command) catch e {
     reason = match e {
       Refusal(refusal) => refusal.reason
@@ -149,6 +172,8 @@ pub fn Room.hear(edit self, id: PlayerId, line: Str) {
 }
 
 fn Room.obey(edit self, id: PlayerId, command: Command) {
+  claim if fails { identical(self, old self) }
+
   match command {
     :help => @tell(id, commands.help())
     :look => @look(id)
@@ -172,8 +197,11 @@ fn Room.seat_of(self, id: PlayerId) -> Int {
 
 fn Room.look(edit self, id: PlayerId) {
   game = @game else return @tell(id, "{@roll_call()} {Refusal.no_race.reason}")
-  var lines: List<Text> = [report.board(game.race), game.status()]
-  if game.seat_of(id) is some(seat) { lines.push(report.secrets(game.race, seat)) }
+  var lines: List<Text> = [
+    report.board(game.race.rope, game.race.home, game.race.cards_left()),
+    game.status(),
+  ]
+  if game.seat_of(id) is some(seat) { lines.push(game.secrets(seat)) }
   @tell(id, lines.join("\n"))
 }
 
@@ -191,9 +219,14 @@ fn Room.start(edit self) {
   @races_started += 1
 
   @tell_everyone("A new race! Turns go {racers.map(racer => racer.name).join(", ")}.")
-  @tell_everyone("{report.board(race)}\n{picture.legend}")
-  for seat, racer in racers { @tell(racer.id, report.secrets(race, seat)) }
-  @game = Game { race, racers, deadline: Clock.monotonic() + time_to_move }
+  @tell_everyone("{report.board(race.rope, race.home, race.cards_left())}\n{picture.legend}")
+  game = Game { race, racers, deadline: Clock.monotonic() + time_to_move }
+  @unsent.append(List.filled_by(count, seat => Message {
+    to: game.racers[seat].id,
+    text: game.secrets(seat),
+  }))
+
+  @game = game
 }
 
 fn Room.back(edit self, seat: Int, bet: Bet) {
@@ -204,47 +237,67 @@ fn Room.back(edit self, seat: Int, bet: Bet) {
 fn Room.play(edit self, seat: Int, move: Move) {
   @current().race.play(seat, move)
   Game { race, racers, .. } = copy @current()
-  @tell_everyone(report.move_made(racers[seat].name, move, race.home))
-  if move is not :discard(_) { @tell_everyone(report.board(race)) }
+  @tell_everyone(
+    report.turn_taken(racers[seat].name, move, race.rope, race.home, race.cards_left())
+  )
 }
 
 // Acts for a racer whom the race is waiting for: it backs at random, or discards.
 fn Room.stand_in(edit self, seat: Int) {
-  {
-    if @current().race.bet(seat) is none {
-      @back(seat, luck.random_bet())
-    } else {
-      @play(seat, :discard(1))
-    }
-  } catch _ {
-    panic("a racer who's waited for can always back or discard")
+  if @current().race.bet(seat) is not none { return @pass(seat) }
+  @back(seat, luck.random_bet()) catch _ { panic("a racer who's waited for can always back") }
+}
+
+fn Room.pass(edit self, seat: Int) {
+  @play(seat, :discard(1)) catch _ { panic("a racer who's waited for can always discard") }
+}
+
+// Passes the turn if its racer has left or is away, and says whether it did.
+fn Room.pass_if_absent(edit self) -> Bool {
+  :turn(seat) = (@game else return false).race.phase() else return false
+  if @is_playing(@current().racers[seat].id) { return false }
+  @pass(seat)
+  true
+}
+
+fn Room.pass_absent(edit self) {
+  claim after_passes(old self) == self
+
+  loop {
+    invariant after_passes(self) == after_passes(old self)
+
+    spec before = self
+    has_passed = @pass_if_absent()
+    prove after_pass(before) == (self, has_passed)
+    if not has_passed { return }
   }
 }
 
 // Goes on to the next racer who's here to play, or to the end of the race.
 fn Room.move_on(edit self) {
-  while @current().race.phase() is :turn(seat) and not @is_playing(@current().racers[seat].id) {
-    @stand_in(seat)
-  }
+  claim any now: MonotonicTime { moves_on_to(old self, now, self) }
 
+  now = Clock.monotonic()
+  @move_on_at(now)
+  prove moves_on_to(old self, now, self)
+}
+
+fn Room.move_on_at(edit self, now: MonotonicTime) {
+  @pass_absent()
   game = copy @current()
   match game.race.phase() {
     :backing => {}
     :turn(seat) => {
-      @current().deadline = Clock.monotonic() + time_to_move
+      @current().deadline = now + time_to_move
       id = game.racers[seat].id
-      for player in @players {
-        text = if player.id == id {
-          "{report.secrets(game.race, seat)}\nYour turn."
-        } else {
-          game.status()
-        }
-
-        @unsent.push(Message { to: player.id, text })
-      }
+      (own, others) = ("{game.secrets(seat)}\nYour turn.", game.status())
+      @unsent.append(@players.map(player => Message {
+        to: player.id,
+        text: if player.id == id { own } else { others },
+      }))
     }
     :over => {
-      @tell_everyone(report.results(game.race, game.racers.map(racer => racer.name)))
+      @tell_everyone(report.results(game.race, game.names()))
       @pay_out()
     }
   }
@@ -252,6 +305,8 @@ fn Room.move_on(edit self) {
 
 // This ends the game, so nobody can be paid for it again.
 fn Room.pay_out(edit self) {
+  claim @game is none
+
   game = @game.take() else panic("a race has just ended")
   for edit player in @players {
     seat = game.seat_of(player.id) else continue

@@ -227,8 +227,8 @@ test "whatever players do, a race only waits for someone who's here, and then en
     room.act(PlayerId { number }, action)
     expect room.take_messages().all(message => room.is_here(message.to))
     game = room.game else continue
-    expect game.awaited_seats().size > 0
-    expect game.awaited_seats().all(seat => room.is_here(game.racers[seat].id))
+    expect game.race.awaited_seats().size > 0
+    expect game.race.awaited_seats().all(seat => room.is_here(game.racers[seat].id))
   }
 
   for _ in 0..7 {

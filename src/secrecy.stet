@@ -1,0 +1,212 @@
+// Proves that nothing a player is told before the results depends on another's cards or bet, or on
+// the deck. Nothing calls this code.
+//
+// Each proof takes two rooms that look alike to some viewer, and has the same thing happen in both.
+// The viewer is then told the same in both, and they still look alike, ready for the next event.
+// There's a proof for each way into a room, so add one for any new way. They say nothing of timing
+// or panics, and they believe the id that the lobby passes in.
+part of room
+
+// The rooms differ at most in their race's secrets and deadline, and in their messages.
+spec fn look_alike(a: Room, b: Room) -> Bool {
+  a.players == b.players
+    and a.races_started == b.races_started
+    and (a.game is none) == (b.game is none)
+    and if a.game is some(x) and b.game is some(y) {
+      x.racers == y.racers and x.race.looks_like(y.race)
+    }
+}
+
+spec fn has_same_secrets(viewer: PlayerId, a: Room, b: Room) -> Bool {
+  if a.game is some(x) and b.game is some(y) {
+    every seat, racer in x.racers {
+      if racer.id == viewer {
+        x.race.hand(seat) == y.race.hand(seat) and x.race.bet(seat) == y.race.bet(seat)
+      }
+    }
+  }
+}
+
+spec fn is_told_the_same(viewer: PlayerId, a: [Message], b: [Message]) -> Bool {
+  a.size == b.size and every at in 0..a.size {
+    a[at].to == b[at].to and (a[at].to != viewer or a[at].text == b[at].text)
+  }
+}
+
+// What holds before an event. The lobby has taken the last one's messages.
+spec fn start_alike(viewer: PlayerId, a: Room, b: Room) -> Bool {
+  look_alike(a, b) and has_same_secrets(viewer, a, b) and a.unsent == [] and b.unsent == []
+}
+
+// What holds after it, while there's a race. The viewer may have drawn a different card in each
+// room, or been given a different bet by a stand-in, and may be told that.
+spec fn keeps_secrets(viewer: PlayerId, a: Room, b: Room) -> Bool {
+  (a.game is none and b.game is none)
+    or (look_alike(a, b)
+      and if has_same_secrets(viewer, a, b) { is_told_the_same(viewer, a.unsent, b.unsent) })
+}
+
+pub fn joining_keeps_secrets(
+  edit a: Room,
+  edit b: Room,
+  viewer: PlayerId,
+  id: PlayerId,
+  name: Name,
+) -> ProofOnly<Bool> fails nothing {
+  proved require start_alike(viewer, a, b)
+  claim result
+
+  var a_refusal: Refusal? = none, b_refusal: Refusal? = none
+  a.join(id, name) catch refusal { a_refusal = refusal }
+  b.join(id, name) catch refusal { b_refusal = refusal }
+  proof_only(a_refusal == b_refusal and keeps_secrets(viewer, a, b))
+}
+
+pub fn leaving_keeps_secrets(
+  edit a: Room,
+  edit b: Room,
+  viewer: PlayerId,
+  id: PlayerId,
+) -> ProofOnly<Bool> fails nothing {
+  proved require start_alike(viewer, a, b)
+  claim result by {
+    unfold Room.leave
+    unfold Room.stand_in
+  }
+
+  a.leave(id)
+  b.leave(id)
+  proof_only(keeps_secrets(viewer, a, b))
+}
+
+// `Room.hurry` only repeats this while the race is overdue.
+pub fn timing_out_keeps_secrets(edit a: Room, edit b: Room, viewer: PlayerId) -> ProofOnly<Bool>
+    fails nothing {
+  proved require start_alike(viewer, a, b)
+  claim result by {
+    unfold Room.time_out
+    unfold Room.stand_in
+  }
+
+  a.time_out()
+  b.time_out()
+  proof_only(keeps_secrets(viewer, a, b))
+}
+
+// The rest are about commands, which `Room.hear` claims to hand straight to `Room.answer`. For this
+// one, each room shuffles a deck of its own.
+pub fn starting_keeps_secrets(
+  edit a: Room,
+  edit b: Room,
+  viewer: PlayerId,
+  id: PlayerId,
+) -> ProofOnly<Bool> fails nothing {
+  proved require start_alike(viewer, a, b)
+  claim result
+
+  proof {
+    unfold Room.answer
+    unfold Room.obey
+    unfold Room.start
+  }
+
+  spec is_dealt = a.game is none and PlayerCount.of(a.players.size) is not none
+  a.answer(id, :start)
+  b.answer(id, :start)
+  prove if not is_dealt { keeps_secrets(viewer, a, b) }
+  prove if is_dealt { look_alike(a, b) }
+  prove if is_dealt { keeps_secrets(viewer, a, b) }
+  proof_only(keeps_secrets(viewer, a, b))
+}
+
+// Covers every command that has no proof of its own.
+pub fn asking_keeps_secrets(
+  edit a: Room,
+  edit b: Room,
+  viewer: PlayerId,
+  id: PlayerId,
+  command: Command,
+) -> ProofOnly<Bool> fails nothing {
+  proved require start_alike(viewer, a, b), command is not :start | :back(_) | :play(_)
+  claim result by {
+    unfold Room.answer
+    unfold Room.obey
+    unfold Room.look
+  }
+
+  a.answer(id, command)
+  b.answer(id, command)
+  proof_only(keeps_secrets(viewer, a, b))
+}
+
+// Anybody but the viewer may back different ants in each room.
+pub fn backing_keeps_secrets(
+  edit a: Room,
+  edit b: Room,
+  viewer: PlayerId,
+  id: PlayerId,
+  a_bet: Bet,
+  b_bet: Bet,
+) -> ProofOnly<Bool> fails nothing {
+  proved require start_alike(viewer, a, b), id != viewer or a_bet == b_bet
+  claim result by {
+    unfold Room.answer
+    unfold Room.obey
+  }
+
+  a.answer(id, :back(a_bet))
+  b.answer(id, :back(b_bet))
+  proof_only(keeps_secrets(viewer, a, b))
+}
+
+// Anybody but the viewer may discard a different card in each room, or be refused a different move
+// for a different reason. A card that's played is there for all to see, so it's played in both.
+pub fn moving_keeps_secrets(
+  edit a: Room,
+  edit b: Room,
+  viewer: PlayerId,
+  id: PlayerId,
+  a_move: Move,
+  b_move: Move,
+) -> ProofOnly<Bool> fails nothing {
+  proved require start_alike(viewer, a, b)
+  proved require if id == viewer {
+    a_move == b_move
+  } else if accepts(a, id, a_move) {
+    accepts(b, id, b_move)
+      and (a_move == b_move or (a_move is :discard(_) and b_move is :discard(_)))
+  } else {
+    not accepts(b, id, b_move)
+  }
+
+  claim result
+
+  proof {
+    unfold Room.answer
+    unfold Room.obey
+    unfold Room.play
+  }
+
+  spec is_accepted = accepts(a, id, a_move)
+  prove is_accepted == accepts(b, id, b_move)
+  a.answer(id, :play(a_move))
+  b.answer(id, :play(b_move))
+  prove if not is_accepted { keeps_secrets(viewer, a, b) }
+  prove if is_accepted { a.game is none or look_alike(a, b) }
+  prove if is_accepted and a_move is :discard(_) { keeps_secrets(viewer, a, b) }
+  prove if is_accepted and a_move is not :discard(_) { keeps_secrets(viewer, a, b) }
+  proof_only(keeps_secrets(viewer, a, b))
+}
+
+spec fn accepts(room: Room, id: PlayerId, move: Move) -> Bool {
+  room.game is some(game) and game.seat_of(id) is some(seat) and game.race.accepts(seat, move)
+}
+
+// Nothing has changed, except that the sender's misses are cleared and `replies` have been added.
+spec fn has_only_heard(room: Room, before: Room, sender: PlayerId, replies: [Message]) -> Bool {
+  before.players.find_where(player => player.id == sender) is some(at)
+    and room.players == before.players.with_item_at(at, Player { ..before.players[at], misses: 0 })
+    and identical(room.game, before.game)
+    and room.races_started == before.races_started
+    and room.unsent == before.unsent + replies
+}
