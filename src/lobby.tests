@@ -27,3 +27,16 @@ test "each room gets a deal of its own" {
 
   expect hands.size == 3
 }
+
+test "nobody who joins later inherits the seat, or the secrets, of someone who left" {
+  var lobby = Lobby {}, tx = Tx.for_test()
+  ann = lobby.join(edit tx, "attic", "ann")
+  bob = lobby.join(edit tx, "attic", "bob")
+  lobby.hear(edit tx, ann, "start")
+  lobby.leave(edit tx, each(ann, bob))
+  cy = lobby.join(edit tx, "attic", "cy")
+  lobby.hear(edit tx, cy, "discard 1")
+  said = lobby.take_outbox(cy.player).text
+  expect cy.player != ann.player and cy.player != bob.player
+  expect said.contains("! You're watching") and not said.contains("Your cards")
+}

@@ -46,6 +46,13 @@ test "a first line that isn't a join closes the connection" with scenarios {
   })
 }
 
+test "an overlong first line closes the connection" with scenarios {
+  with_server(() => {
+    reply = write_bytes("a", "join {"a".repeat(300)}\n", 1s)
+    expect reply.bytes().ends_with("! That line is too long. Goodbye.\n") and reply.is_closed()
+  })
+}
+
 test "of six who join at once, five get a seat" with scenarios {
   with_server(() => {
     replies = simulate(only: [], () => tasks.map_index(6, i => send("p{i}", "join p{i}\n")))

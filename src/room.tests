@@ -239,6 +239,47 @@ test "whatever players do, a race only waits for someone who's here, and then en
   expect room.game is none
 }
 
+// Reads what the results say that a player has won.
+fn announced_win(said: Str, name: Str) -> Int {
+  said.lines().filter(line => line.starts_with("{name} backed ")).sum(line => {
+    line.cut_text("and wins ").1?.trim_suffix(".").to_int() else panic("it gives a number")
+  })
+}
+
+test "whatever players do, their sugar is just what the results have announced" (
+  actions: List<(Who, Action)>,
+) {
+  var room = racing_room(), won = Map<PlayerId, Int>(), ids = [ann, bob, cy]
+  for (number, action) in actions + List.filled(7, (Who(1), Action.wait)) {
+    id = ids[number - 1]
+    room.act(id, action)
+
+    // As in the lobby, someone who comes back has a new id.
+    if not room.is_here(id) { ids[number - 1] = PlayerId { number: id.number + 3 } }
+    messages = room.take_messages()
+    for player in room.players {
+      won.get_or_insert(player.id, 0) += announced_win(text_for(messages, player.id), player.name)
+      expect player.sugar == won[player.id]
+    }
+  }
+}
+
+test "whatever players do, only a turn's beginning gives anybody more time" (
+  actions: List<(Who, Action)>,
+) {
+  var room = room_for_two()
+  room.hear(ann, "start")
+  for (number, action) in actions {
+    before = room.game else return
+    _ = tasks.sleep(1s)
+    room.act(PlayerId { number }, action)
+    game = room.game else return
+    is_new_turn =
+      game.race.phase() != before.race.phase() or game.race.cards_left() < before.race.cards_left()
+    expect game.deadline == if is_new_turn { Clock.monotonic() + 2m } else { before.deadline }
+  }
+}
+
 // One version of ann's secrets. `seed` decides her bet if a stand-in makes it.
 data Secrets { card: cards.Card, bet: Text, seed: Int }
 
