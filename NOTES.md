@@ -15,7 +15,7 @@
 
 ## Other rules
 - A race starts with the ants at 4 cm and pins at 20 and 40. Ants may share a spot, and walk past pins and each other.
-- The deck has 78 cards: for each ant, walks of 7, 7, 9, 9, 9, 11, 11 and 13 steps; 8 walks of 6 steps for any ant; 8 pins; 14 stretches; and 8 releases. It isn't reshuffled.
+- The deck has 78 cards: for each ant, walks of 7, 7, 9, 9, 9, 11, 11 and 13 steps; 8 walks of 6 steps for any ant; 8 pins; 14 stretches; and 8 releases. It's shuffled afresh for each race, and never during one.
 - Pins go at whole centimeters, and a stretch can't pull one onto or past the next.
 - A refused move costs neither the card nor the turn, and only its player hears of it. Every refusal begins with `!`.
 - Ants that aren't home and stand at the same spot share the better place. Each backer of an ant gets its whole prize.

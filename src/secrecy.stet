@@ -187,6 +187,7 @@ pub fn moving_keeps_secrets(
     unfold Room.play
   }
 
+  // The search is too long unless it takes each way that the move can go separately.
   spec is_accepted = accepts(a, id, a_move)
   prove is_accepted == accepts(b, id, b_move)
   a.answer(id, :play(a_move))
