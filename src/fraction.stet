@@ -42,7 +42,6 @@ pub fn Fraction.plus_up_to(self, n: Whole, limit: Whole) -> Fraction {
 
   sum = @numerator + n * @denominator
   if sum >= limit * @denominator { return whole(limit) }
-  proof adding_keeps_gcd(@numerator, @denominator, n)
   Fraction { numerator: sum, denominator: @denominator }
 }
 
@@ -148,6 +147,7 @@ fn common_divisor(first: Nat, second: Nat) -> Nat {
 
   var a = first, b = second
   while a.div_rem(b) is some(division) {
+    // Each remainder shares the same divisors.
     invariant gcd(a.value(), b.value()) == gcd(first.value(), second.value())
 
     (a, b) = (b, division.remainder)

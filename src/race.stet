@@ -61,13 +61,7 @@ pub fn Race.new(players: PlayerCount, take deck: List<Card>) -> Race {
   claim result.cards_left() == old deck.size
 
   var hands = List<List<Card>>()
-  for seat in 0..players {
-    invariant hands.size == seat and deck == (old deck)[..old deck.size - seat * hand_size]
-    invariant every at, hand in hands { hand == dealt(old deck, at) }
-    invariant deck.size + hands.sum(hand => hand.size) == old deck.size
-
-    hands.push(deck.split_off(deck.size - hand_size))
-  }
+  for _ in 0..players { hands.push(deck.split_off(deck.size - hand_size)) }
 
   Race { rope: Rope(start_mark), hands, bets: List.filled(players, none), deck }
 }

@@ -208,9 +208,7 @@ fn Rope.held_by(self, take pins: List<Pin>) -> Rope {
   }
 
   var spots = List<Spot>()
-  for at, spot in @spots {
-    invariant spots.size == at
-
+  for spot in @spots {
     proof is_within_ends(@pins, spot)
     spots.push(spot_on(pins, spot.rubber))
   }

@@ -5,10 +5,7 @@ proof fn gcd_scales(a: Int, b: Int, k: Int) {
   claim gcd(k * a, k * b) == k * gcd(a, b)
   decreases b
 
-  if b > 0 {
-    division_is_unique(k * a, k * b, a / b, k * (a % b))
-    gcd_scales(b, a % b, k)
-  }
+  if b > 0 { gcd_scales(b, a % b, k) }
 }
 
 proof fn gcd_divides(a: Int, b: Int) {
@@ -16,12 +13,7 @@ proof fn gcd_divides(a: Int, b: Int) {
   claim gcd(a, b) > 0, a % gcd(a, b) == 0, b % gcd(a, b) == 0
   decreases b
 
-  if b > 0 {
-    gcd_divides(b, a % b)
-    spec g = gcd(a, b)
-    prove a == (a / b * (b / g) + a % b / g) * g
-    division_is_unique(a, g, a / b * (b / g) + a % b / g, 0)
-  }
+  if b > 0 { gcd_divides(b, a % b) }
 }
 
 // Dividing both terms by their gcd leaves the same value, in lowest terms.
@@ -33,15 +25,7 @@ proof fn gcd_reduces(top: Int, bottom: Int) {
 
   gcd_divides(top, bottom)
   spec g = gcd(top, bottom)
-  prove top == g * (top / g) and bottom == g * (bottom / g)
   gcd_scales(top / g, bottom / g, g)
-}
-
-proof fn adding_keeps_gcd(top: Int, bottom: Int, n: Int) {
-  require top >= 0, bottom > 0, n >= 0
-  claim gcd(top + n * bottom, bottom) == gcd(top, bottom)
-
-  division_is_unique(top + n * bottom, bottom, top / bottom + n, top % bottom)
 }
 
 // Any other way to write a Fraction's value is a multiple of its terms.
@@ -62,8 +46,6 @@ pub proof fn equal_values_are_equal(a: Fraction, b: Fraction) {
 proof fn parts_add_up(xs: Span, x: Fraction) {
   require xs.has_length()
   claim xs.before(x) + xs.after(x) > 0
-
-  prove xs.before(x) + xs.after(x) == gap(xs.from, xs.to) * x.denominator
 }
 
 // Only the weighted average of a span's ends cuts it in the ratio `before` : `after`.
@@ -160,26 +142,9 @@ spec fn graph(xs: Span, ys: Span) -> Line {
   }
 }
 
-proof fn cuts_are_on_graph(xs: Span, x: Fraction, ys: Span, y: Fraction) {
-  claim graph(xs, ys).height_above(x, y) == xs.before(x) * ys.after(y) - xs.after(x) * ys.before(y)
-}
-
-proof fn slope_is_constant(line: Line, a: Fraction, b: Fraction, p: Fraction, q: Fraction) {
-  require line.height_above(a, p) == 0, line.height_above(b, q) == 0
-  claim gap(a, b) * p.denominator * q.denominator * line.rise
-    == gap(p, q) * a.denominator * b.denominator * line.run
-
-  prove gap(a, b) * p.denominator * q.denominator * line.rise
-      - gap(p, q) * a.denominator * b.denominator * line.run
-    == line.height_above(b, q) * a.denominator * p.denominator
-      - line.height_above(a, p) * b.denominator * q.denominator
-}
-
 proof fn same_slope_same_ratio(a: Int, b: Int, c: Int, d: Int, run: Int, rise: Int) {
   require rise > 0, a * rise == c * run, b * rise == d * run
   claim a * d == b * c
-
-  prove (a * d - b * c) * rise == d * (a * rise) - c * (b * rise)
 }
 
 proof fn line_cuts_alike(line: Line, xs: Span, x: Fraction, ys: Span, y: Fraction) {
@@ -187,13 +152,8 @@ proof fn line_cuts_alike(line: Line, xs: Span, x: Fraction, ys: Span, y: Fractio
   require line.height_above(xs.from, ys.from) == 0, line.height_above(xs.to, ys.to) == 0
   claim cut_alike(xs, x, ys, y)
 
-  slope_is_constant(line, xs.from, x, ys.from, y)
-  slope_is_constant(line, x, xs.to, y, ys.to)
   spec rise = line.rise * (ys.from.denominator * y.denominator * ys.to.denominator)
   spec run = line.run * (xs.from.denominator * x.denominator * xs.to.denominator)
-  prove rise > 0
-  prove xs.before(x) * rise == ys.before(y) * run
-  prove xs.after(x) * rise == ys.after(y) * run
   same_slope_same_ratio(xs.before(x), xs.after(x), ys.before(y), ys.after(y), run, rise)
 }
 
@@ -210,8 +170,5 @@ pub proof fn parts_are_cut_alike(
   require cut_alike(xs, x_part.from, ys, y_part.from), cut_alike(xs, x_part.to, ys, y_part.to)
   claim cut_alike(x_part, x, y_part, y)
 
-  cuts_are_on_graph(xs, x, ys, y)
-  cuts_are_on_graph(xs, x_part.from, ys, y_part.from)
-  cuts_are_on_graph(xs, x_part.to, ys, y_part.to)
   line_cuts_alike(graph(xs, ys), x_part, x, y_part, y)
 }

@@ -15,8 +15,6 @@ pub proof fn lookalikes_agree(a: Race, b: Race) {
   about a.looks_like(b)
   claim a.phase() == b.phase(), a.cards_left() == b.cards_left()
   claim a.awaited_seats() == b.awaited_seats()
-
-  prove a.bets.map(bet => bet is none) == b.bets.map(bet => bet is none)
 }
 
 pub proof fn moves_keep_the_likeness(a: Race, p: Move, x: Race, b: Race, q: Move, y: Race) {

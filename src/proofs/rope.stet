@@ -35,7 +35,6 @@ proof fn is_within_section(left: Pin, right: Pin, spot: Spot) {
   require comes_before(left, right), lies_between(left, right, spot)
   claim leads_to(left.spot(), spot), leads_to(spot, right.spot())
 
-  pins_bound_their_section(left, right)
   section_agrees(left, right, left.spot(), spot)
   section_agrees(left, right, spot, right.spot())  // The same holds at the far end.
 }
@@ -119,7 +118,6 @@ proof fn lies_in_own_section(pins: [Pin], end: Int, spot: Spot) {
   spec right = pins[end]
   pin_agrees(pins, end - 1, spot)
   pin_agrees(pins, end, spot)
-  pins_bound_their_section(left, right)
 
   // If it's in another section too, then it's at the pin that the two share.
   prove every i in 1..pins.size {
@@ -128,11 +126,8 @@ proof fn lies_in_own_section(pins: [Pin], end: Int, spot: Spot) {
     if i < end {
       fraction.order_is_transitive(spot.ground, whole(pins[i].mark), whole(left.mark))
       fraction.equal_values_are_equal(spot.ground, whole(left.mark))
-      fraction.equal_values_are_equal(spot.rubber, left.rubber)
     } else if i > end {
       fraction.order_is_transitive(whole(right.mark), whole(pins[i - 1].mark), spot.ground)
-      fraction.equal_values_are_equal(spot.ground, whole(right.mark))
-      fraction.equal_values_are_equal(spot.rubber, right.rubber)
     }
   }
 }
@@ -143,7 +138,6 @@ proof fn section_splits(left: Pin, pin: Pin, right: Pin, spot: Spot) {
   require lies_between(left, right, spot)
   claim lies_between(left, pin, spot) or lies_between(pin, right, spot)
 
-  pins_bound_their_section(left, right)
   section_agrees(left, right, pin.spot(), spot)
   spec rubber = rubber_span(left, right)
   spec ground = ground_span(left, right)
