@@ -151,13 +151,18 @@ test "a turn lasts two minutes, whatever else its player types" with scenarios {
   })
 }
 
+// Goes on from `begin_race` until ann is away, and it's bob's turn.
+fn miss_two_turns() {
+  wait(122s)
+  _ = send("bob", "discard 1\n")
+  wait(122s)
+  expect receive("ann").contains("Your turns will be passed until you type something.\n")
+}
+
 test "a player who misses two turns isn't waited for until they type again" with scenarios {
   with_server(() => {
     begin_race()
-    wait(122s)
-    _ = send("bob", "discard 1\n")
-    wait(122s)
-    expect receive("ann").contains("Your turns will be passed until you type something.\n")
+    miss_two_turns()
     expect send("bob", "discard 1\n").contains("bob discards.\nann discards.\n")
     _ = send("ann", "\n")
     expect send("bob", "discard 1\n") == "bob discards.\nWaiting for ann to play.\n"
@@ -184,6 +189,24 @@ test "a seated player keeps their seat after a long line or bad bytes" with scen
       .starts_with("! I don't know")
     expect receive("bob") == ""
     expect send("ann", "discard 1\n").starts_with("ann discards.\n")
+  })
+}
+
+test "a player who has pasted too much still hears that it's their turn" with scenarios {
+  with_server(() => {
+    begin_race()
+    expect send("bob", "x".repeat(300)) == "! That line is too long.\n"
+    _ = send("ann", "discard 1\n")
+    expect receive("bob").ends_with("Your turn.\n")
+  })
+}
+
+test "a player who's away is back after a line that's too long" with scenarios {
+  with_server(() => {
+    begin_race()
+    miss_two_turns()
+    expect send("ann", "{"x".repeat(300)}\n") == "! That line is too long.\n"
+    expect send("bob", "discard 1\n").ends_with("bob discards.\nWaiting for ann to play.\n")
   })
 }
 
