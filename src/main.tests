@@ -210,6 +210,32 @@ test "a player who's away is back after a line that's too long" with scenarios {
   })
 }
 
+type PieceSize = Int where 0 <= it <= 600
+
+// The line ends as a command does, so obeying just its last part would show.
+test "however long a line is and however it's split, its player hears the room, and is heard once" (
+  pieces: [PieceSize; 3],
+  ends_in_crlf: Bool,
+) with scenarios {
+  with_server(() => {
+    begin_race()
+    miss_two_turns()
+    var heard = send("ann", "x")
+    for at, size in pieces {
+      heard.add(send("ann", " ".repeat(size)))
+      _ = send("watcher{at}", "join w{at}\n")
+      heard.add(receive("ann"))
+      expect heard.contains("w{at} joins.")
+    }
+
+    heard.add(send("ann", if ends_in_crlf { " quit\r\n" } else { " quit\n" }))
+    expect heard.count("! ") == 1
+    expect heard.contains("! That line is too long.") == ("x quit".size + pieces.sum() > 256)
+    expect send("bob", "discard 1\n").ends_with("bob discards.\nWaiting for ann to play.\n")
+    expect send("ann", "discard 1\n").contains("ann discards.\n")
+  })
+}
+
 test "a player who stops reading is dropped, and doesn't hold up the room" with scenarios {
   with_server(() => {
     begin_race()
