@@ -33,14 +33,25 @@ pub fn handle_connection(edit connection: listener.Connection) {
   connection.send(welcome)
   seated = join_room(edit connection) else return connection.send(how_to_join)
   player = seated.ticket.player
+  var is_line_refused = false  // The line that's arriving has been found to be too long.
   loop {
     outbox = shared_state.change(Shared, (state, _) => state.take_outbox(player))
     connection.send(outbox.text)
     if outbox.is_last { return }
 
     connection.mark_idle()
-    line = next_line(edit connection, player) else continue
-    text = as_text(line)
+    line = next_line(edit connection, player) catch :too_long {
+      // A slip of the clipboard shouldn't cost a player their seat. Drop just what has arrived,
+      // since `skip_line` would hold up their outbox until the rest did.
+      if not is_line_refused { connection.send("! That line is too long.\n") }
+      is_line_refused = true
+      connection.skip(connection.buffered().find_or_end('\n'))
+      continue
+    } else continue
+
+    // The room hears a refused line as a blank one, which still shows that its player is there.
+    text = if is_line_refused { "" } else { as_text(line) }
+    is_line_refused = false
     if text.trim() == "quit" { return connection.send("Goodbye.\n") }
     shared_state.change(Shared, (state, tx) => state.hear(edit tx, seated.ticket, text))
   }
@@ -52,12 +63,7 @@ fn next_line(edit connection: listener.Connection, player: PlayerId) -> List<u8>
     max_line_size,
     lobby.output_for(player),
     () => shared_state.read(Shared, state => state.has_output(player)),
-  ) catch :too_long {
-    // A slip of the clipboard shouldn't cost a player their seat.
-    connection.send("! That line is too long.\n")
-    connection.skip_line()
-    none
-  }
+  )
 }
 
 fn as_text(line: [u8]) -> Text { line.utf8_lossy().lower_ascii() }
