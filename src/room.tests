@@ -85,6 +85,16 @@ test "a refused line changes nothing, and only its sender hears of it" {
   expect room.current().race == before.current().race
 }
 
+test "a racer who pulls too far is told the limit, and not that they have no card" {
+  var room = room_for_two()
+  room.hear(ann, "start")
+  room.current().race = Race(2, List.filled(10, cards.Card.stretch))
+  for id in [ann, bob] { room.hear(id, "back red gold") }
+  expect room.reply(ann, "stretch 20 40 {each(9, 10, 60, 61)}")
+    == "! Name two pins and a pull from 1 to 8, as in: stretch 20 40 5"
+  expect room.reply(ann, "stretch 20 40 8").starts_with("ann stretches")
+}
+
 test "a race pays each player once for their two ants, and the totals carry over" {
   var room = racing_room()
   while room.game is not none { room.take_turn() }
