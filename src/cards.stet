@@ -5,12 +5,15 @@ pub const max_pull = 8
 const wild_steps = 6  // No card that names an ant has this many, so a move never fits two kinds.
 const named_steps: List<Steps> = [7, 7, 9, 9, 9, 11, 11, 13]
 
+// Any stretch card pays for any Pull.
+pub type Pull = Int where 1 <= it <= max_pull
+
 pub type Card = walk(Ant, Steps) | walk_any(Steps) | pin | stretch | release
 
 pub type Move =
   | walk(Ant, Steps)
   | pin(Mark)
-  | stretch(left: Mark, right: Mark, pull: Steps)
+  | stretch(left: Mark, right: Mark, pull: Pull)
   | release(Mark)
   | discard(number: Int)  // A hand's cards are numbered from 1.
 
@@ -32,7 +35,7 @@ pub fn Card.allows(self, move: Move) -> Bool {
   match move {
     :walk(ant, steps) => self == :walk(ant, steps) or self == :walk_any(steps)
     :pin(_) => self == :pin
-    :stretch(_, _, pull) => self == :stretch and pull <= max_pull
+    :stretch(_, _, _) => self == :stretch
     :release(_) => self == :release
     :discard(_) => true
   }

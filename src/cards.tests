@@ -20,15 +20,18 @@ test "a move needs its own kind of card" {
   expect find_card(hand, :discard(4)) == 3
 }
 
+expect Pull.of(9) is none
+
+test "a stretch card pays for any stretch that can be asked for" (
+  left: Mark,
+  right: Mark,
+  pull: Pull,
+) {
+  expect find_card(hand, :stretch(left, right, pull)) == 2
+}
+
 test "no card allows more than it says" {
-  move = each(
-    Move.walk(:gold, 7),
-    :walk(:red, 8),
-    :walk(:red, 5),
-    :pin(5),
-    :stretch(20, 40, 9),
-    :discard(0),
-    :discard(5),
-  )
+  move =
+    each(Move.walk(:gold, 7), :walk(:red, 8), :walk(:red, 5), :pin(5), :discard(0), :discard(5))
   expect find_card(hand, move) is none
 }
