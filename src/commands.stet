@@ -1,5 +1,5 @@
 // What a seated player can type.
-import ./cards { Move, max_pull }
+import ./cards { Move, Pull, max_pull }
 import ./picture
 import ./race { Bet }
 import ./rope { Ant, Mark, Steps }
@@ -41,9 +41,9 @@ pub fn parse(line: Str) -> Command? {
     }
     ["walk", ant, count] => :play(:walk(try Ant.from_name(ant), try steps(count)))
     ["pin", at] => :play(:pin(try mark(at)))
-    ["stretch", a, b, pull] => {
+    ["stretch", a, b, distance] => {
       (one, other) = (try mark(a), try mark(b))
-      :play(:stretch(min(one, other), max(one, other), try steps(pull)))
+      :play(:stretch(min(one, other), max(one, other), try pull(distance)))
     }
     ["release", at] => :play(:release(try mark(at)))
     ["discard", number] => :play(:discard(try number.to_int()))
@@ -53,6 +53,7 @@ pub fn parse(line: Str) -> Command? {
 
 fn mark(word: Str) -> Mark? { Mark.of(try word.to_int()) }
 fn steps(word: Str) -> Steps? { Steps.of(try word.to_int()) }
+fn pull(word: Str) -> Pull? { Pull.of(try word.to_int()) }
 
 // Says what a line that `parse` couldn't read should have looked like.
 pub fn usage(line: Str) -> Text {
