@@ -136,6 +136,31 @@ test "someone who comes late watches, and races next time" {
   expect room.reply(cy, "start").starts_with("A new race! Turns go bob, cy, ann.")
 }
 
+// Runs a race in which everybody discards, and returns the order of its turns.
+fn Room.race_through(edit self) -> List<PlayerId> {
+  @hear(@players[0].id, "start")
+  order = @current().racers.map(racer => racer.id)
+  for id in order { @hear(id, "back red gold") }
+  for turn in 0..78 { @hear(order[turn % order.size], "discard 1") }
+  _ = @take_messages()
+  order
+}
+
+test "the first turn still moves along when somebody has joined" {
+  var room = room_for_two()
+  for first in [ann, bob, ann] { expect room.race_through()[0] == first }
+  room.join(cy, "cy")
+  expect room.race_through() == [bob, cy, ann]
+}
+
+test "the first turn still moves along when somebody has left" {
+  var room = room_for_two()
+  room.join(cy, "cy")
+  for first in [ann, bob] { expect room.race_through()[0] == first }
+  room.leave(ann)
+  expect room.race_through() == [cy, bob]
+}
+
 test "the race goes on without someone who leaves, and nobody can take their seat" {
   var room = racing_room()
   room.leave(ann)
