@@ -161,6 +161,36 @@ test "the first turn still moves along when somebody has left" {
   expect room.race_through() == [cy, bob]
 }
 
+type Visit = arrive | depart(u8) | race
+
+test "whoever comes and goes, the first turn passes to the next player who's still here" (
+  visits: List<Visit>,
+) {
+  var room = room_for_two(), arrivals: List<PlayerId> = [ann, bob], last_first: PlayerId? = none
+  for visit in visits {
+    match visit {
+      :arrive => {
+        id = PlayerId { number: arrivals.size + 1 }
+        arrivals.push(id)
+        room.join(id, Name("p{id.number}")) catch :room_full {}
+      }
+      :depart(choice) if not room.is_empty() => {
+        room.leave(room.players[Int(choice) % room.players.size].id)
+      }
+      :race if room.players.size >= 2 => {
+        // Everybody who has ever come sits in a circle, and turns skip the empty chairs.
+        next_chair = last_first?.number else 0
+        circle = arrivals[next_chair..] + arrivals[..next_chair]
+        order = room.race_through()
+        expect order[0] != last_first
+        expect order == circle.filter(id => room.is_here(id))
+        last_first = order[0]
+      }
+      else => {}
+    }
+  }
+}
+
 test "the race goes on without someone who leaves, and nobody can take their seat" {
   var room = racing_room()
   room.leave(ann)
