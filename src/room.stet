@@ -31,7 +31,13 @@ pub table Refusal | reason: Str {
   only_watching   | "You're watching this race, and can play in the next."
 }
 
-type Player { id: PlayerId, name: Name, sugar: Int = 0, misses: Int = 0 }
+type Player {
+  id: PlayerId,
+  name: Name,
+  sugar: Int = 0,
+  misses: Int = 0,
+  has_gone_first: Bool = false,  // since the first turn last came back to the start of the list
+}
 
 // A racer keeps their seat even if they leave the room.
 type Racer { id: PlayerId, name: Name }
@@ -40,9 +46,8 @@ type Game { race: Race, racers: List<Racer>, deadline: MonotonicTime }
   claim @racers.size == @race.seat_count()
 
 pub type Room {
-  players: List<Player> = [],
+  players: List<Player> = [],  // in the order that they joined
   game: Game? = none,
-  races_started: Int = 0,
   unsent: List<Message> = [],
 }
 
@@ -210,13 +215,13 @@ fn Room.start(edit self) {
   count = PlayerCount.of(@players.size) else fail Refusal.too_few
   race = Race(count, luck.shuffled_deck())
 
-  // The first turn moves one player along with each race.
+  // The first turn moves one player along with each race, whoever has come or gone.
+  first = @players.find_where(player => not player.has_gone_first) else 0
+  @players = List.filled_by(count, at => Player { ..@players[at], has_gone_first: at <= first })
   racers = List.filled_by(count, seat => {
-    player = @players[(seat + @races_started) % count]
+    player = @players[(first + seat) % count]
     Racer { id: player.id, name: player.name }
   })
-
-  @races_started += 1
 
   @tell_everyone("A new race! Turns go {racers.map(racer => racer.name).join(", ")}.")
   @tell_everyone("{report.board(race.rope, race.home, race.cards_left())}\n{picture.legend}")

@@ -10,7 +10,6 @@ part of room
 // The rooms differ at most in their race's secrets and deadline, and in their messages.
 spec fn look_alike(a: Room, b: Room) -> Bool {
   a.players == b.players
-    and a.races_started == b.races_started
     and (a.game is none) == (b.game is none)
     and if a.game is some(x) and b.game is some(y) {
       x.racers == y.racers and x.race.looks_like(y.race)
@@ -208,6 +207,5 @@ spec fn has_only_heard(room: Room, before: Room, sender: PlayerId, replies: [Mes
   before.players.find_where(player => player.id == sender) is some(at)
     and room.players == before.players.with_item_at(at, Player { ..before.players[at], misses: 0 })
     and identical(room.game, before.game)
-    and room.races_started == before.races_started
     and room.unsent == before.unsent + replies
 }
