@@ -165,6 +165,14 @@ pub fn Room.hear(edit self, id: PlayerId, line: Str) {
 }
 
 fn Room.answer(edit self, id: PlayerId, command: Command) {
+  // A refusal costs no card, turn or time, and only its sender hears of it.
+  claim if Room.obey failed {
+    identical(@game, old @game)
+      and @players == old @players
+      and (old @unsent).is_prefix_of(@unsent)
+      and @unsent[old @unsent.size..].all(message => message.to == id)
+  }
+
   @obey(id, command) catch e {
     reason = match e {
       Refusal(refusal) => refusal.reason
