@@ -50,6 +50,11 @@ pub type Room {
   game: Game? = none,
   unsent: List<Message> = [],
 }
+  // A race only ends by being paid out, which needs it to be over. The proofs in secrecy.stet rely
+  // on this, since they say nothing of an event that ends the race.
+  claim every pub method {
+    if old @game is not none and @game is none { Room.pay_out called }
+  }
 
 pub fn Room.new() -> Room { Room {} }
 
