@@ -245,3 +245,25 @@ test "a player who stops reading is dropped, and doesn't hold up the room" with 
     expect receive("bob").contains("ann leaves.\nann discards.\n")
   })
 }
+
+test "a player who falls too far behind is told so and dropped, and the race goes on"
+    with scenarios {
+  with_server(() => {
+    begin_race()
+
+    // Each visit is 75 bytes of news. The network holds 64 KB for ann, and then her outbox does.
+    // Visitors don't wait for a reply, or she'd be dropped first for a minute without reading.
+    for _ in 0..20 {
+      for _ in 0..100 {
+        _ = write_bytes("visitor", "join inquisitives\n", 0s)
+        close("visitor")
+      }
+
+      expect not receive("bob").contains("! ")
+    }
+
+    reply = write_bytes("ann", "", 1s)
+    expect reply.bytes().ends_with("! You fell too far behind. Goodbye.\n") and reply.is_closed()
+    expect receive("bob").starts_with("ann leaves.\nann discards.\n")
+  })
+}
