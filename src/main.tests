@@ -169,6 +169,66 @@ test "a player who misses two turns isn't waited for until they type again" with
   })
 }
 
+// Deals a race while bob is away, and returns the time of the deal.
+fn deal_while_bob_is_away() -> MonotonicTime {
+  _ = send("ann", "join ann\n")
+  _ = send("bob", "join bob\nstart\n")
+  wait(7m)
+  expect receive("bob").ends_with("Type start to race again.\n")
+  _ = receive("ann")
+
+  dealt_at = Clock.monotonic()
+  expect send("ann", "start\n").starts_with("A new race! Turns go bob, ann.\n")
+  _ = receive("bob")
+  dealt_at
+}
+
+fn wait_until(time: MonotonicTime) { wait(time - Clock.monotonic()) }
+
+const bob_is_backed = "bob has run out of time.\nbob has backed two ants.\n"
+
+test "a racer who's away at the deal holds it up for ten seconds" with scenarios {
+  with_server(() => {
+    dealt_at = deal_while_bob_is_away()
+    _ = send("ann", "back red gold\n")
+    wait_until(dealt_at + 9s)
+    expect send("ann", "look\n").contains("Waiting for bob to back.\n")
+    wait_until(dealt_at + 11.5s)
+    heard = receive("ann")
+    expect heard.starts_with(bob_is_backed) and heard.ends_with("Your turn.\n")
+    expect receive("bob").contains("Your turns will be passed until you type something.\n")
+  })
+}
+
+test "the other racers keep their two minutes to back" with scenarios {
+  with_server(() => {
+    dealt_at = deal_while_bob_is_away()
+    wait_until(dealt_at + 11.5s)
+    expect receive("ann") == bob_is_backed
+    wait_until(dealt_at + 110s)
+    expect send("ann", "back red gold\n").starts_with("ann has backed two ants.\n")
+  })
+}
+
+test "a racer who comes back in those ten seconds has two minutes from the deal" with scenarios {
+  with_server(() => {
+    dealt_at = deal_while_bob_is_away()
+    _ = send("ann", "back red gold\n")
+    wait_until(dealt_at + 5s)
+    _ = send("bob", each("look\n", "\n", "dance\n"))
+    wait_until(dealt_at + 110s)
+    if each(true, false) {
+      expect send("bob", "back red gold\n").starts_with("bob has backed two ants.\n")
+      return
+    }
+
+    wait_until(dealt_at + 118s)
+    expect receive("ann") == ""
+    wait_until(dealt_at + 121.5s)
+    expect receive("ann").starts_with(bob_is_backed)
+  })
+}
+
 test "a race ends even if nobody types anything" with scenarios {
   with_server(() => {
     _ = send("ann", "join ann\n")
