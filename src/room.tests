@@ -345,6 +345,42 @@ test "whatever players do, only a turn's beginning gives anybody more time" (
   }
 }
 
+type Second = Int where 1 <= it <= 125
+
+// What a racer does after the deal. They back at `backs_at`, if that hasn't been done for them.
+data Habit { is_away: Bool, types_at: Second?, backs_at: Second? }
+
+fn Habit.backed_at(self) -> Int {
+  first_line_at = min(@types_at else 125, @backs_at else 125)
+  min(@backs_at else 125, if @is_away and first_line_at > 10 { 10 } else { 120 })
+}
+
+test "whoever is away, and whenever they type, each racer gets just their own time to back" (
+  habits: [Habit; 3],
+) {
+  var room = room_for_two()
+  room.join(cy, "cy")
+  ids = [ann, bob, cy]
+  room.hear(ann, "start")
+  for seat, id in ids {
+    if habits[seat].is_away { room.player(id).misses = misses_until_away }
+  }
+
+  for second in 1..=125 {
+    _ = tasks.sleep(1s)
+    for seat, id in ids {
+      if habits[seat].types_at == second { room.hear(id, "") }
+      if habits[seat].backs_at == second { room.hear(id, "back red gold") }
+    }
+
+    room.hurry()
+    for seat, habit in habits {
+      has_backed = room.game is none or room.current().race.bet(seat) is not none
+      expect has_backed == (second >= habit.backed_at())
+    }
+  }
+}
+
 // One version of ann's secrets. `seed` decides her bet if a stand-in makes it.
 data Secrets { card: cards.Card, bet: Text, seed: Int }
 
