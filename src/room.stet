@@ -11,6 +11,7 @@ import ./rope { Snag }
 part secrecy, proofs/secrecy
 
 const time_to_move = 2m
+const time_to_back_if_away = 10s
 const misses_until_away = 2  // in a row. After that, the race stops waiting for that player.
 
 // Identifies one connection. It's never used again, so nobody inherits the seat of one who left.
@@ -42,7 +43,8 @@ type Player {
 // A racer keeps their seat even if they leave the room.
 type Racer { id: PlayerId, name: Name }
 
-type Game { race: Race, racers: List<Racer>, deadline: MonotonicTime }
+// `waiting_since` is the time of the deal, and then of the beginning of each turn.
+type Game { race: Race, racers: List<Racer>, waiting_since: MonotonicTime }
   claim @racers.size == @race.seat_count()
 
 pub type Room {
@@ -124,15 +126,26 @@ pub fn Room.leave(edit self, id: PlayerId) {
   }
 }
 
-pub fn Room.is_overdue(self) -> Bool { @game is some(game) and Clock.monotonic() >= game.deadline }
+// A racer who's away is only ever waited for to back, since their turns are passed at once.
+fn Room.time_allowed(self, seat: Int) -> Duration {
+  if @is_playing(@current().racers[seat].id) { time_to_move } else { time_to_back_if_away }
+}
+
+pub fn Room.is_overdue(self) -> Bool {
+  game = @game else return false
+  waited = Clock.monotonic() - game.waiting_since
+  game.race.awaited_seats().any(seat => waited >= @time_allowed(seat))
+}
 
 // Acts for each racer who has run out of time.
 pub fn Room.hurry(edit self) {
   while @is_overdue() { @time_out() }
 }
 
+// Acts for the racer whose time runs out first.
 fn Room.time_out(edit self) {
-  seat = @current().race.awaited_seats()[0]
+  awaited = @current().race.awaited_seats()
+  seat = awaited.min_by(seat => @time_allowed(seat)) else panic("an overdue race awaits somebody")
   Racer { id, name } = copy @current().racers[seat]
   @player(id).misses += 1
   @tell_everyone("{name} has run out of time.")
@@ -238,7 +251,7 @@ fn Room.start(edit self) {
 
   @tell_everyone("A new race! Turns go {racers.map(racer => racer.name).join(", ")}.")
   @tell_everyone("{report.board(race.rope, race.home, race.cards_left())}\n{picture.legend}")
-  game = Game { race, racers, deadline: Clock.monotonic() + time_to_move }
+  game = Game { race, racers, waiting_since: Clock.monotonic() }
   @unsent.append(List.filled_by(count, seat => Message {
     to: game.racers[seat].id,
     text: game.secrets(seat),
@@ -306,7 +319,7 @@ fn Room.move_on_at(edit self, now: MonotonicTime) {
   match game.race.phase() {
     :backing => {}
     :turn(seat) => {
-      @current().deadline = now + time_to_move
+      @current().waiting_since = now
       id = game.racers[seat].id
       (own, others) = ("{game.secrets(seat)}\nYour turn.", game.status())
       @unsent.append(@players.map(player => Message {

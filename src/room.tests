@@ -341,7 +341,8 @@ test "whatever players do, only a turn's beginning gives anybody more time" (
     game = room.game else return
     is_new_turn =
       game.race.phase() != before.race.phase() or game.race.cards_left() < before.race.cards_left()
-    expect game.deadline == if is_new_turn { Clock.monotonic() + 2m } else { before.deadline }
+    expect game.waiting_since == if is_new_turn { Clock.monotonic() } else { before.waiting_since }
+    expect game.race.awaited_seats().all(seat => room.time_allowed(seat) == 2m)
   }
 }
 

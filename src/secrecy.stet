@@ -7,7 +7,7 @@
 // or panics, and they believe the id that the lobby passes in.
 part of room
 
-// The rooms differ at most in their race's secrets and deadline, and in their messages.
+// The rooms differ at most in their race's secrets and clock, and in their messages.
 spec fn look_alike(a: Room, b: Room) -> Bool {
   a.players == b.players
     and (a.game is none) == (b.game is none)
