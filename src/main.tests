@@ -1,7 +1,10 @@
 // These tests run the real main on a simulated network and clock, so a wait takes no time and a
 // race can be repeated.
+import shared_state
 import tasks
 import server/scenarios { checkpoint, close, send_sigterm, wait, write_bytes }
+import ./commands
+import ./room { PlayerId }
 
 fn with_server(scenario: fn()) {
   scenarios.run(main, settings: ["--listen", "127.0.0.1:8090"], scenario)
@@ -306,24 +309,43 @@ test "a player who stops reading is dropped, and doesn't hold up the room" with 
   })
 }
 
+// Serves as main does, but from the test's lobby.
+fn serve_test_lobby() -> u8 {
+  _ = listener.serve(
+    "127.0.0.1",
+    scenarios.port,
+    talk.options,
+    _ => {},
+    connection => talk.handle_connection(edit connection),
+    talk.send_goodbye,
+  )
+  0
+}
+
+// Has the room send ann up to this much, without her connection asking for it.
+fn pile_on_ann(bytes: Int) {
+  ann = lobby.Ticket { room: "main", player: PlayerId { number: 1 } }
+  for _ in 0..bytes / (commands.help().size + 1) {
+    shared_state.change(Shared, (state, tx) => state.hear(edit tx, ann, "help"))
+  }
+
+  wait(1s)
+}
+
 test "a player who falls too far behind is told so and dropped, and the race goes on"
-    with scenarios {
-  with_server(() => {
+    with scenarios, Shared = lobby.new() {
+  scenarios.run(serve_test_lobby, () => {
     begin_race()
 
-    // Each visit is 75 bytes of news. The network holds 64 KB for ann, and then her outbox does.
-    // Visitors don't wait for a reply, or she'd be dropped first for a minute without reading.
-    for _ in 0..20 {
-      for _ in 0..100 {
-        _ = write_bytes("visitor", "join inquisitives\n", 0s)
-        close("visitor")
-      }
-
-      expect not receive("bob").contains("! ")
-    }
-
+    // The network holds 64 KB for ann, and then her outbox does.
+    for bytes in [60_000, 60_000, 64_000] { pile_on_ann(bytes) }
     reply = write_bytes("ann", "", 1s)
-    expect reply.bytes().ends_with("! You fell too far behind. Goodbye.\n") and reply.is_closed()
+    expect not reply.bytes().contains("! You fell") and not reply.is_closed()
+
+    for bytes in [60_000, 60_000, 68_000] { pile_on_ann(bytes) }
+    expect receive("bob") == ""
+    last = write_bytes("ann", "", 1s)
+    expect last.bytes().ends_with("! You fell too far behind. Goodbye.\n") and last.is_closed()
     expect receive("bob").starts_with("ann leaves.\nann discards.\n")
   })
 }
