@@ -83,15 +83,20 @@ fn begin_race() {
   expect receive("bob").ends_with("Waiting for ann to play.\n")
 }
 
+// Goes on from `begin_race`, and returns what bob hears at the last turn.
+fn discard_to_the_end() -> Text {
+  var last = ""
+  for turn in 0..78 {
+    last = send(if turn % 2 == 0 { "ann" } else { "bob" }, "discard 1\n")
+  }
+
+  last
+}
+
 test "a race is played to its end over the network" with scenarios {
   with_server(() => {
     begin_race()
-    var last = ""
-    for turn in 0..78 {
-      last = send(if turn % 2 == 0 { "ann" } else { "bob" }, "discard 1\n")
-    }
-
-    expect last.contains("ann backed blue and gold, and wins 20.\n")
+    expect discard_to_the_end().contains("ann backed blue and gold, and wins 20.\n")
     expect receive("ann").ends_with("Sugar so far: ann 20, bob 20. Type start to race again.\n")
   })
 }
@@ -347,5 +352,34 @@ test "a player who falls too far behind is told so and dropped, and the race goe
     last = write_bytes("ann", "", 1s)
     expect last.bytes().ends_with("! You fell too far behind. Goodbye.\n") and last.is_closed()
     expect receive("bob").starts_with("ann leaves.\nann discards.\n")
+  })
+}
+
+// For 20 seconds, three strangers join and leave as fast as they can, and ann reads none of it.
+fn flood() {
+  for _ in 0..20 {
+    for visit in 0..100 {
+      _ = write_bytes("stranger{visit % 3}", "join inquisitive{visit % 3}\n", 0s)
+      close("stranger{visit % 3}")
+    }
+
+    wait(900ms)
+    expect not receive("bob").contains("! ")
+  }
+}
+
+test "a flood of joins costs a racer neither her seat nor her sugar" with scenarios {
+  with_server(() => {
+    begin_race()
+    flood()
+    expect not receive("ann").contains("! ")
+    _ = discard_to_the_end()
+    expect receive("ann").ends_with("Sugar so far: ann 20, bob 20. Type start to race again.\n")
+
+    flood()
+    expect not receive("ann").contains("! ")
+    _ = send("bob", "start\nback red gold\nquit\n")
+    expect send("ann", "back red gold\n{"discard 1\n".repeat(39)}")
+      .ends_with("Sugar so far: ann 40. Type start to race again.\n")
   })
 }
