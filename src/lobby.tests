@@ -40,3 +40,49 @@ test "nobody who joins later inherits the seat, or the secrets, of someone who l
   expect cy.player != ann.player and cy.player != bob.player
   expect said.contains("! You're watching") and not said.contains("Your cards")
 }
+
+type Stranger = Int where 0 <= it <= 3
+type Deed = come | go | start | back | discard
+
+fn Lobby.act(edit self, edit tx: Tx, edit inside: Map<Int, Ticket>, who: Stranger, deed: Deed) {
+  ticket = inside.get(who) else {
+    if deed is not :come { return }
+    inside[who] = @join(edit tx, "attic", Name("inquisitive{who}")) catch _ { return }
+    return
+  }
+
+  match deed {
+    :come => {}
+    :go => {
+      @leave(edit tx, ticket)
+      inside.swap_remove(who)
+    }
+    :start => @hear(edit tx, ticket, "start")
+    :back => @hear(edit tx, ticket, "back red gold")
+    :discard => @hear(edit tx, ticket, "discard 1")
+  }
+}
+
+// A link of 1 Mbit/s carries twice this much in a second.
+const slow_reader_bytes = 62_500
+
+test "whatever strangers do over and over, a slow reader can keep up with it" (
+  routine: [(Stranger, Deed); 8],
+) {
+  var lobby = Lobby {}, tx = Tx.for_test(), inside = Map<Int, Ticket>()
+  ann = lobby.join(edit tx, "attic", "ann")
+
+  // The pauses let races move on without ann, so that she's away for the last ones.
+  for pause in [0s, 2m, 2m, 10s, 10s] {
+    _ = tasks.sleep(pause)
+    lobby.hurry(edit tx, "attic")
+
+    // No time passes here, so this is faster than any network.
+    for _ in 0..1_000 {
+      for (who, deed) in routine { lobby.act(edit tx, edit inside, who, deed) }
+    }
+
+    outbox = lobby.take_outbox(ann.player)
+    expect not outbox.is_last and outbox.text.size <= slow_reader_bytes
+  }
+}
