@@ -15,6 +15,15 @@ test "nothing is kept once everybody has left, even in the middle of a race" {
   expect lobby.rooms.is_empty() and lobby.outboxes.is_empty()
 }
 
+test "a room that empties forgets its count of joins" {
+  var lobby = Lobby {}, tx = Tx.for_test()
+  ann = lobby.join(edit tx, "attic", "ann")
+  for _ in 0..9 { lobby.leave(edit tx, lobby.join(edit tx, "attic", "cy")) }
+  expect lobby.join(edit tx, "attic", "cy") fails :room_busy
+  lobby.leave(edit tx, ann)
+  for _ in 0..20 { lobby.leave(edit tx, lobby.join(edit tx, "attic", "cy")) }
+}
+
 test "each room gets a deal of its own" {
   var lobby = Lobby {}, tx = Tx.for_test(), hands = Set<Text>()
   for room_name in [Name("attic"), "cellar", "attic"] {

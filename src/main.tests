@@ -17,6 +17,8 @@ fn send(connection: Str, text: Str) -> Text {
 
 fn receive(connection: Str) -> Text { send(connection, "") }
 
+fn wait_until(time: MonotonicTime) { wait(time - Clock.monotonic()) }
+
 test "players see who comes and goes in their own room" with scenarios {
   with_server(() => {
     expect receive("ann").starts_with("Welcome to Ants on Elastic!")
@@ -61,6 +63,45 @@ test "of six who join at once, five get a seat" with scenarios {
     replies = simulate(only: [], () => tasks.map_index(6, i => send("p{i}", "join p{i}\n")))
     expect replies.count(reply => reply.contains("! That room is full.")) == 1
     expect replies.count(reply => reply.contains(" joins. ")) == 5
+  })
+}
+
+const busy = "! That room is busy. Try again in a few seconds.\n"
+
+test "a room takes ten joins in any ten seconds" with scenarios {
+  with_server(() => {
+    began = Clock.monotonic()
+    _ = send("ann", "join ann\n")
+    wait_until(began + 5s)
+    for visit in 0..9 {
+      expect send("cy{visit}", "join cy\nquit\n").contains("cy joins.")
+    }
+
+    expect receive("ann").count("cy joins.") == 9
+
+    wait_until(began + 6s)
+    expect send("dee", "join dee\n").ends_with(busy)
+    expect send("other", "join ann\n")
+      .ends_with("! That name is taken in this room. Try another.\n")
+    expect send("other", "join ann attic\n").starts_with("ann joins.")
+    expect receive("ann") == ""
+
+    wait_until(began + 11s)
+    expect send("dee", "join dee\n").starts_with("dee joins. Here now: ann, dee.\n")
+    wait_until(began + 12s)
+    expect send("eve", "join eve\n").ends_with(busy)
+    wait_until(began + 16s)
+    expect send("eve", "join eve\n").starts_with("eve joins. Here now: ann, dee, eve.\n")
+  })
+}
+
+test "of four who join at once when a room has two joins left, two get in" with scenarios {
+  with_server(() => {
+    _ = send("ann", "join ann\n")
+    for visit in 0..7 { _ = send("cy{visit}", "join cy\nquit\n") }
+    replies = simulate(only: [], () => tasks.map_index(4, i => send("p{i}", "join p{i}\n")))
+    expect replies.count(reply => reply.ends_with(busy)) == 2
+    expect replies.count(reply => reply.contains(" joins. ")) == 2
   })
 }
 
@@ -190,8 +231,6 @@ fn deal_while_bob_is_away() -> MonotonicTime {
   _ = receive("bob")
   dealt_at
 }
-
-fn wait_until(time: MonotonicTime) { wait(time - Clock.monotonic()) }
 
 const bob_is_backed = "bob has run out of time.\nbob has backed two ants.\n"
 

@@ -1,4 +1,5 @@
 // The players who race together, and what each of them is told.
+import rate_limit { Window, WindowLimit }
 import ./cards { Move }
 import ./commands { Command }
 import ./luck
@@ -14,6 +15,9 @@ const time_to_move = 2m
 const time_to_back_if_away = 10s
 const misses_until_away = 2  // in a row. After that, the race stops waiting for that player.
 
+// Everybody hears of each join, so a flood of them would fill a slow reader's outbox.
+const join_limit = WindowLimit { n: 10, per: 10s }
+
 // Identifies one connection. It's never used again, so nobody inherits the seat of one who left.
 pub data PlayerId { number: Int }
 
@@ -26,6 +30,7 @@ pub data Message { to: PlayerId, text: Text }
 pub table Refusal | reason: Str {
   room_full       | "That room is full. Try another: join NAME ROOM"
   name_taken      | "That name is taken in this room. Try another."
+  room_busy       | "That room is busy. Try again in a few seconds."
   too_few         | "A race needs at least two players."
   race_is_on      | "A race is already on."
   no_race         | "No race is on. Type start to deal one."
@@ -50,6 +55,7 @@ type Game { race: Race, racers: List<Racer>, waiting_since: MonotonicTime }
 pub type Room {
   players: List<Player> = [],  // in the order that they joined
   game: Game? = none,
+  joins: Window = Window(),
   unsent: List<Message> = [],
 }
   // A race only ends by being paid out, which needs it to be over. The proofs in secrecy.stet rely
@@ -99,10 +105,16 @@ fn Room.roll_call(self) -> Text {
   "Here now: {@players.map(player => player.name).join(", ")}."
 }
 
-pub fn Room.join(edit self, id: PlayerId, name: Name) {
+pub fn Room.join(edit self, id: PlayerId, name: Name) { @join_at(id, name, Clock.monotonic()) }
+
+fn Room.join_at(edit self, id: PlayerId, name: Name, now: MonotonicTime) {
+  // Nobody hears of a refused join.
+  claim if fails { @players == old @players and @unsent == old @unsent }
+
   if @players.size >= max_players { fail Refusal.room_full }
   is_racing = @game is some(game) and game.racers.any(racer => racer.name == name)
   if is_racing or @players.any(player => player.name == name) { fail Refusal.name_taken }
+  if @joins.try_take(join_limit, now) is not :allowed { fail Refusal.room_busy }
 
   @players.push(Player { id, name })
   @tell_everyone("{name} joins. {@roll_call()}")
@@ -187,6 +199,7 @@ fn Room.answer(edit self, id: PlayerId, command: Command) {
   claim if Room.obey failed {
     identical(@game, old @game)
       and @players == old @players
+      and identical(@joins, old @joins)
       and (old @unsent).is_prefix_of(@unsent)
       and @unsent[old @unsent.size..].all(message => message.to == id)
   }

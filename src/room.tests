@@ -172,6 +172,7 @@ test "whoever comes and goes, the first turn passes to the next player who's sti
       :arrive => {
         id = PlayerId { number: arrivals.size + 1 }
         arrivals.push(id)
+        _ = tasks.sleep(2s)  // so that the room is never too busy
         room.join(id, Name("p{id.number}")) catch :room_full {}
       }
       :depart(choice) if not room.is_empty() => {
@@ -189,6 +190,37 @@ test "whoever comes and goes, the first turn passes to the next player who's sti
       else => {}
     }
   }
+}
+
+type Tenths = Int where 0 <= it <= 12
+
+test "a join is refused as busy just when ten have got in within ten seconds" (gaps: [Tenths; 40]) {
+  var room = Room(), got_in = [Clock.monotonic()].list()
+  room.join(ann, "ann")
+  for gap in gaps {
+    _ = tasks.sleep(100ms * gap)
+    now = Clock.monotonic()
+    expect room.join(cy, "ann") fails :name_taken
+    if got_in.count(time => now - time < 10s) >= 10 {
+      expect room.join(cy, "cy") fails :room_busy
+    } else {
+      room.join(cy, "cy")
+      room.leave(cy)
+      got_in.push(now)
+    }
+  }
+}
+
+test "a room that's both full and busy says that it's full" {
+  var room = Room()
+  for number in 1..=10 {
+    room.join(PlayerId { number }, Name("p{number}"))
+    if number <= 5 { room.leave(PlayerId { number }) }
+  }
+
+  expect room.join(ann, "ann") fails :room_full
+  room.leave(PlayerId { number: 10 })
+  expect room.join(ann, "ann") fails :room_busy
 }
 
 test "the race goes on without someone who leaves, and nobody can take their seat" {

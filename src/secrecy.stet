@@ -10,6 +10,7 @@ part of room
 // The rooms differ at most in their race's secrets and clock, and in their messages.
 spec fn look_alike(a: Room, b: Room) -> Bool {
   a.players == b.players
+    and identical(a.joins, b.joins)
     and (a.game is none) == (b.game is none)
     and if a.game is some(x) and b.game is some(y) {
       x.racers == y.racers and x.race.looks_like(y.race)
@@ -45,19 +46,21 @@ spec fn keeps_secrets(viewer: PlayerId, a: Room, b: Room) -> Bool {
       and if has_same_secrets(viewer, a, b) { is_told_the_same(viewer, a.unsent, b.unsent) })
 }
 
+// `Room.join` only reads the clock and calls this.
 pub fn joining_keeps_secrets(
   edit a: Room,
   edit b: Room,
   viewer: PlayerId,
   id: PlayerId,
   name: Name,
+  now: MonotonicTime,
 ) -> ProofOnly<Bool> fails nothing {
   proved require start_alike(viewer, a, b)
   claim result
 
   var a_refusal: Refusal? = none, b_refusal: Refusal? = none
-  a.join(id, name) catch refusal { a_refusal = refusal }
-  b.join(id, name) catch refusal { b_refusal = refusal }
+  a.join_at(id, name, now) catch refusal { a_refusal = refusal }
+  b.join_at(id, name, now) catch refusal { b_refusal = refusal }
   proof_only(a_refusal == b_refusal and keeps_secrets(viewer, a, b))
 }
 
@@ -207,5 +210,6 @@ spec fn has_only_heard(room: Room, before: Room, sender: PlayerId, replies: [Mes
   before.players.find_where(player => player.id == sender) is some(at)
     and room.players == before.players.with_item_at(at, Player { ..before.players[at], misses: 0 })
     and identical(room.game, before.game)
+    and identical(room.joins, before.joins)
     and room.unsent == before.unsent + replies
 }

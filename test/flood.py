@@ -62,7 +62,7 @@ async def flood(room, players):
     until = time.monotonic() + 20
     strangers = [come_and_go(f"inquisitive{n}", room, until) for n in range(3)]
     visits = await asyncio.gather(*strangers, *(player.listen(until) for player in players))
-    print(f"{room}: strangers got in {sum(visits[:3])} times")
+    assert 10 <= sum(visits[:3]) <= 30, visits
 
 
 async def deal(players):
