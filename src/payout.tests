@@ -26,3 +26,7 @@ test "a dead heat shares the better place" {
   expect places(after_walks([(:red, 9), (:gold, 7), (:blue, 7)])) == [1, 2, 4, 2, 4]
   expect places(after_walks([])) == [1, 1, 1, 1, 1]
 }
+
+test "doing nothing pays less than backing the first two ants" {
+  expect winnings(after_walks([]), Bet { first: :red, second: :gold }) == 8
+}
