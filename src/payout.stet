@@ -31,6 +31,9 @@ pub fn beats(race: Race, ant: Ant, other: Ant) -> Bool {
 pub fn place(race: Race, ant: Ant) -> Int { 1 + Ant.all.count(other => beats(race, other, ant)) }
 
 pub fn winnings(race: Race, bet: Bet) -> Int {
+  // Nothing beats backing the first two ants.
+  claim 0 <= result <= 16
+
   prize(place(race, bet.first)) + prize(place(race, bet.second))
 }
 
@@ -51,4 +54,9 @@ pub proof fn ahead_pays_more(race: Race, ant: Ant, other: Ant) {
       )
     }
   }
+}
+
+// However the ants finish, a race has only so much sugar.
+pub proof fn ants_pay_at_most_20(race: Race) {
+  claim Ant.all.sum(ant => prize(place(race, ant))) <= 20
 }
