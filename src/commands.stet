@@ -11,6 +11,7 @@ pub fn help() -> Text {
     Five ants race along 60 cm of rubber rope. You secretly back two of them, and
     then play a card each turn. The race ends when three are home or the cards run
     out, and each of your ants pays 10, 6, 3, 1 or 0 sugar for its place.
+    A dead heat splits its prizes equally, rounded down to whole sugar.
     Ants ride on the rubber under their feet, but a step is always 1 cm of ground.
     So walk your ants over squeezed rubber, and then release it!
       start            deal a race to everybody in the room

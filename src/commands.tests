@@ -25,8 +25,10 @@ test "a line that's out of range or incomplete isn't a command" {
 
 test "the help fits in 80 columns, and its examples can be typed" {
   expect help().lines().all(line => line.size <= 80)
-  for example in help().lines()[5..10] { expect parse(example[..18]) is not none }
+  for example in help().lines()[6..11] { expect parse(example[..18]) is not none }
 }
+
+expect help().contains("A dead heat splits its prizes")
 
 test "no line panics the parser" (line: Text) {
   if parse(line) is none { _ = usage(line) }

@@ -137,8 +137,19 @@ fn discard_to_the_end() -> Text {
 test "a race is played to its end over the network" with scenarios {
   with_server(() => {
     begin_race()
-    expect discard_to_the_end().contains("ann backed blue and gold, and wins 20.\n")
-    expect receive("ann").ends_with("Sugar so far: ann 20, bob 20. Type start to race again.\n")
+    expect discard_to_the_end().ends_with("""
+      The race is over!
+        1st red   pays 4
+        1st gold  pays 4
+        1st green pays 4
+        1st blue  pays 4
+        1st black pays 4
+      ann backed blue and gold, and wins 8.
+      bob backed red and gold, and wins 8.
+      Sugar so far: ann 8, bob 8. Type start to race again.
+
+      """)
+    expect receive("ann").ends_with("Sugar so far: ann 8, bob 8. Type start to race again.\n")
   })
 }
 
@@ -413,12 +424,12 @@ test "a flood of joins costs a racer neither her seat nor her sugar" with scenar
     flood()
     expect not receive("ann").contains("! ")
     _ = discard_to_the_end()
-    expect receive("ann").ends_with("Sugar so far: ann 20, bob 20. Type start to race again.\n")
+    expect receive("ann").ends_with("Sugar so far: ann 8, bob 8. Type start to race again.\n")
 
     flood()
     expect not receive("ann").contains("! ")
     _ = send("bob", "start\nback red gold\nquit\n")
     expect send("ann", "back red gold\n{"discard 1\n".repeat(39)}")
-      .ends_with("Sugar so far: ann 40. Type start to race again.\n")
+      .ends_with("Sugar so far: ann 16. Type start to race again.\n")
   })
 }

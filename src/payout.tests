@@ -12,6 +12,7 @@ fn after_walks(walks: [(Ant, Steps)]) -> Race {
   race
 }
 
+fn shares(race: Race) -> List<Int> { Ant.all.map(ant => share(race, ant)) }
 fn places(race: Race) -> List<Int> { Ant.all.map(ant => place(race, ant)) }
 
 test "ants that are home are placed by arrival, and the rest by where they stand" {
@@ -29,4 +30,29 @@ test "a dead heat shares the better place" {
 
 test "doing nothing pays less than backing the first two ants" {
   expect winnings(after_walks([]), Bet { first: :red, second: :gold }) == 8
+}
+
+test "a dead heat splits the prizes for the places that it fills, rounded down" {
+  expect shares(after_walks([])) == [4, 4, 4, 4, 4]
+  expect shares(after_walks([(:red, 7)])) == [10, 2, 2, 2, 2]
+  expect shares(after_walks([(:red, 7), (:gold, 7)])) == [8, 8, 1, 1, 1]
+  expect shares(after_walks([(:red, 16), (:gold, 7), (:green, 7), (:blue, 6)])) == [10, 4, 4, 1, 0]
+
+  race = after_walks([(:red, 56), (:gold, 56), (:green, 56)])
+  expect places(race) == [1, 2, 3, 4, 4] and shares(race) == [10, 6, 3, 0, 0]
+  expect winnings(race, Bet { first: :red, second: :blue }) == 10
+}
+
+test "however the ants stand, each pays the average for its spot's places, rounded down" {
+  steps = List.filled_by(5, _ => each(1..=5))
+  race = after_walks(List.filled_by(5, at => (Ant.all[at], Steps(steps[at]))))
+  furthest_first = steps.sorted().reversed()
+  for at, ant in Ant.all {
+    var prizes = List<Int>()
+    for rank, sugar in [10, 6, 3, 1, 0] {
+      if furthest_first[rank] == steps[at] { prizes.push(sugar) }
+    }
+
+    expect share(race, ant) == prizes.sum() / prizes.size
+  }
 }

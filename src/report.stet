@@ -48,7 +48,7 @@ pub fn results(race: Race, names: [Text]) -> Text {
   var lines: List<Text> = ["The race is over!"]
   for ant in Ant.all.sorted_by(ant => payout.place(race, ant)) {
     place = payout.place(race, ant)
-    lines.push("  {ordinal(place)} {ant.name.pad_end(5)} pays {payout.prize(place)}")
+    lines.push("  {ordinal(place)} {ant.name.pad_end(5)} pays {payout.share(race, ant)}")
   }
 
   for seat, name in names {

@@ -350,7 +350,7 @@ fn Room.move_on_at(edit self, now: MonotonicTime) {
 spec fn Game.owed_to(self, id: PlayerId) -> Int {
   seat = @seat_of(id) else return 0
   bet = @race.bet(seat) else return 0
-  payout.prize(payout.place(@race, bet.first)) + payout.prize(payout.place(@race, bet.second))
+  payout.share(@race, bet.first) + payout.share(@race, bet.second)
 }
 
 // This ends the game, so nobody can be paid for it again.
@@ -358,7 +358,7 @@ fn Room.pay_out(edit self) {
   proved require @game is some(game) and game.race.phase() == :over
   claim @game is none and @players.size == old @players.size
 
-  // Each player gets the prizes for their own two ants, and a watcher gets nothing.
+  // Each player gets the shares of their own two ants, and a watcher gets nothing.
   claim old @game is some(game) and every at, player in old @players {
     @players[at].id == player.id and @players[at].sugar == player.sugar + game.owed_to(player.id)
   }

@@ -123,7 +123,7 @@ test "a race pays each player once for their two ants, and the totals carry over
   room.hear(ann, "back red gold")
   room.leave(bob)
   for _ in 0..39 { room.hear(ann, "discard 1") }
-  expect text_for(room.take_messages(), ann).contains("Sugar so far: ann 26.")
+  expect text_for(room.take_messages(), ann).contains("Sugar so far: ann 14.")
 }
 
 test "someone who comes late watches, and races next time" {

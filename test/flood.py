@@ -82,11 +82,11 @@ async def play(room):
     await deal([ann, bob])
     if room == "during":
         await flood(room, [ann, bob])
-    assert "Sugar so far: ann 20, bob 20." in await finish([ann, bob])
+    assert "Sugar so far: ann 8, bob 8." in await finish([ann, bob])
     if room == "between":
         await flood(room, [ann, bob])
     await deal([bob, ann])
-    assert "Sugar so far: ann 40, bob 40." in await finish([bob, ann])
+    assert "Sugar so far: ann 16, bob 16." in await finish([bob, ann])
 
 
 async def play_both():

@@ -117,8 +117,13 @@ async def race(number, players):
     def score(ant):
         return 100 - home.index(ant) if ant in home else rope.ground(ant)
 
+    def share(ant):
+        scores = sorted(map(score, ANTS), reverse=True)
+        filled = [prize for prize, other in zip(PRIZES, scores) if other == score(ant)]
+        return sum(filled) // len(filled)
+
     for player, bet in zip(players, bets):
-        won = sum(PRIZES[sum(score(other) > score(ant) for other in ANTS)] for ant in bet)
+        won = sum(map(share, bet))
         assert f"{player.name} backed {bet[0]} and {bet[1]}, and wins {won}.\n" in reply, reply
     return turn, too_fine
 
