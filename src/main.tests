@@ -298,6 +298,40 @@ test "a race ends even if nobody types anything" with scenarios {
   })
 }
 
+// Expects the connection to last until just before `time`, and then to be dropped for silence.
+fn expect_dropped_at(connection: Str, time: MonotonicTime) {
+  wait_until(time - 5s)
+  before = write_bytes(connection, "", 1s)
+  expect not before.is_closed() and not before.bytes().contains("silent")
+  wait_until(time + 5s)
+  after = write_bytes(connection, "", 1s)
+  expect after.bytes().ends_with("! You've been silent for too long. Goodbye.\n")
+    and after.is_closed()
+}
+
+test "a silent player has 30 minutes, whether or not they've joined" with scenarios {
+  with_server(() => {
+    _ = send("ann", each("join ann\n", "\n"))
+    expect_dropped_at("ann", Clock.monotonic() + 30m)
+  })
+}
+
+test "a silent racer has 30 minutes from when they last typed, even in a race" with scenarios {
+  with_server(() => {
+    begin_race()
+    wait(10s)
+    _ = send("ann", each("look\n", "loo"))
+    typed_at = Clock.monotonic()
+    for _ in 0..19 {
+      wait(90s)
+      _ = send("bob", "discard 1\n")
+    }
+
+    expect_dropped_at("ann", typed_at + 30m)
+    expect not receive("bob").contains("The race is over!")
+  })
+}
+
 test "a seated player keeps their seat after a long line or bad bytes" with scenarios {
   with_server(() => {
     begin_race()
@@ -359,7 +393,9 @@ test "a player who stops reading is dropped, and doesn't hold up the room" with 
     begin_race()
     _ = write_bytes("ann", "help\n".repeat(200), 0s)
     _ = send("cy", "join cy\n")
-    wait(70s)
+    wait(55s)
+    expect not receive("bob").contains("ann leaves.")
+    wait(15s)
     expect receive("bob").contains("ann leaves.\nann discards.\n")
   })
 }
