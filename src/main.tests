@@ -332,6 +332,25 @@ test "a silent racer has 30 minutes from when they last typed, even in a race" w
   })
 }
 
+// Goes on from `begin_race`, with this long for each of these turns.
+fn discard_slowly(first_turn: Int, end_turn: Int, pause: Duration) {
+  for turn in first_turn..end_turn {
+    wait(pause)
+    _ = send(if turn % 2 == 0 { "ann" } else { "bob" }, "discard 1\n")
+  }
+}
+
+test "a silent watcher hears the end of a long race, and then has 30 minutes" with scenarios {
+  with_server(() => {
+    begin_race()
+    _ = send("cy", "join cy\n")
+    discard_slowly(0, 78, 31s)
+    ended_at = Clock.monotonic()
+    expect receive("cy").contains("The race is over!")
+    expect_dropped_at("cy", ended_at + 30m)
+  })
+}
+
 test "a seated player keeps their seat after a long line or bad bytes" with scenarios {
   with_server(() => {
     begin_race()
