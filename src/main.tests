@@ -351,6 +351,42 @@ test "a silent watcher hears the end of a long race, and then has 30 minutes" wi
   })
 }
 
+table Typing | text: Str {
+  nothing    | ""
+  line       | "look\n"
+  half_line  | "loo"
+}
+
+type Turn = Int where 0 <= it <= 77
+type TurnSeconds = Int where 0 <= it <= 100
+type Minutes = Int where 0 <= it <= 29
+
+test "whatever a watcher types and when, they have 30 minutes from that or the race's end" (
+  seconds_a_turn: TurnSeconds,
+  during: (Turn, Typing),
+  afterward: (Minutes, Typing),
+  is_dealt_in: Bool,
+) with scenarios {
+  with_server(() => {
+    begin_race()
+    _ = send("cy", "join cy\n")
+    discard_slowly(0, during.0, 1s * seconds_a_turn)
+    _ = send("cy", during.1.text)
+    discard_slowly(during.0, 78, 1s * seconds_a_turn)
+    var silent_since = Clock.monotonic()
+    expect receive("cy").contains("The race is over!")
+
+    if is_dealt_in { _ = send("ann", "start\n") }
+    wait(1m * afterward.0)
+    if afterward.1 is not :nothing {
+      silent_since = Clock.monotonic()
+      _ = send("cy", afterward.1.text)
+    }
+
+    expect_dropped_at("cy", silent_since + 30m)
+  })
+}
+
 test "a seated player keeps their seat after a long line or bad bytes" with scenarios {
   with_server(() => {
     begin_race()
