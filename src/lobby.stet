@@ -34,6 +34,10 @@ pub fn output_for(player: PlayerId) -> tasks.Notify { output_added.derive(player
 
 pub fn Lobby.has_output(self, player: PlayerId) -> Bool { @outboxes.at(player).text != "" }
 
+pub fn Lobby.is_watching(self, ticket: Ticket) -> Bool {
+  @rooms.at(ticket.room).is_watching(ticket.player)
+}
+
 pub fn Lobby.take_outbox(edit self, player: PlayerId) -> Outbox {
   replace(edit @outboxes.at_to_edit(player), Outbox {})
 }

@@ -124,6 +124,18 @@ fn begin_race() {
   expect receive("bob").ends_with("Waiting for ann to play.\n")
 }
 
+test "nor does a shutdown wait for a watcher" with scenarios {
+  with_server(() => {
+    begin_race()
+    _ = send("cy", "join cy\n")
+    since = checkpoint()
+    send_sigterm()
+    expect since.exit_codes() == [0]
+    expect checkpoint().at - since.at < 1000
+    expect receive("cy").ends_with("! The server is shutting down. Goodbye.\n")
+  })
+}
+
 // Goes on from `begin_race`, and returns what bob hears at the last turn.
 fn discard_to_the_end() -> Text {
   var last = ""

@@ -68,6 +68,10 @@ pub fn Room.new() -> Room { Room {} }
 
 pub fn Room.is_empty(self) -> Bool { @players.is_empty() }
 
+pub fn Room.is_watching(self, id: PlayerId) -> Bool {
+  @game is some(game) and game.seat_of(id) is none
+}
+
 // Returns what the players have been told since the last call, in order.
 pub fn Room.take_messages(edit self) -> List<Message> { replace(edit @unsent, []) }
 

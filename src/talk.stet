@@ -34,13 +34,25 @@ pub fn handle_connection(edit connection: listener.Connection) {
   seated = join_room(edit connection) else return connection.send(how_to_join)
   player = seated.ticket.player
   var is_line_refused = false  // The line that's arriving has been found to be too long.
+  var spared_until = MonotonicTime.distant_past()  // Silence can't end the connection before then.
   loop {
-    outbox = shared_state.change(Shared, (state, _) => state.take_outbox(player))
+    (outbox, is_watching) = shared_state.change(
+      Shared,
+      (state, _) => (state.take_outbox(player), state.is_watching(seated.ticket)),
+    )
+
+    // A watcher's time begins again when the results bring them around this loop.
+    spared_until = if is_watching {
+      MonotonicTime.distant_future()
+    } else {
+      min(spared_until, Clock.monotonic() + options.idle_timeout)
+    }
+
     connection.send(outbox.text)
     if outbox.is_last { return }
 
     connection.mark_idle()
-    line = next_line(edit connection, player) catch :too_long {
+    line = next_line(edit connection, player, spared_until) catch :too_long {
       // A slip of the clipboard shouldn't cost a player their seat. Drop just what has arrived,
       // since `skip_line` would hold up their outbox until the rest did.
       if not is_line_refused { connection.send("! That line is too long.\n") }
@@ -57,13 +69,38 @@ pub fn handle_connection(edit connection: listener.Connection) {
   }
 }
 
-// Returns none if there's something to send first.
-fn next_line(edit connection: listener.Connection, player: PlayerId) -> List<u8>? {
-  connection.read_line_or(
-    max_line_size,
-    lobby.output_for(player),
-    () => shared_state.read(Shared, state => state.has_output(player)),
+// Returns none if there's something to send first, or if `spared_until` comes first.
+fn next_line(
+  edit connection: listener.Connection,
+  player: PlayerId,
+  spared_until: MonotonicTime,
+) -> List<u8>? {
+  key = lobby.output_for(player)
+  if Clock.monotonic() >= spared_until {
+    connection.idle_timeout = options.idle_timeout
+    return connection.read_line_or(max_line_size, key, () => has_output(player))
+  }
+
+  // The listener's timeout counts from the last input, so it stays off until an alarm ends the
+  // wait.
+  connection.idle_timeout = forever
+  tasks.cancel_when(
+    () => connection.read_line_or(
+      max_line_size,
+      key,
+      () => has_output(player) or Clock.monotonic() >= spared_until,
+    ),
+    () => ring_alarm(spared_until, key),
   )
+}
+
+fn has_output(player: PlayerId) -> Bool {
+  shared_state.read(Shared, state => state.has_output(player))
+}
+
+// Goes on ringing until it's canceled, since ending would cancel the read beside it.
+fn ring_alarm(time: MonotonicTime, key: tasks.Notify) {
+  while tasks.sleep(max(time - Clock.monotonic(), 1s)) is :woke { key.wake_all() }
 }
 
 fn as_text(line: [u8]) -> Text { line.utf8_lossy().lower_ascii() }
