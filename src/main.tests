@@ -196,6 +196,22 @@ test "a dropped connection passes its turns" with scenarios {
   })
 }
 
+test "the results say that a racer who has left wins nothing" with scenarios {
+  with_server(() => {
+    _ = send("ann", "join ann\n")
+    _ = send("bob", "join bob\nstart\nback green blue\n")
+    _ = send("ann", "back red gold\n")
+    if each(true, false) { _ = send("bob", "quit\n") } else { close("bob") }
+    _ = receive("ann")
+    expect send("ann", "discard 1\n".repeat(39)).ends_with("""
+      ann backed red and gold, and wins 8.
+      bob backed green and blue, but left and wins nothing.
+      Sugar so far: ann 8. Type start to race again.
+
+      """)
+  })
+}
+
 test "players who start and back at once get one race" with scenarios {
   with_server(() => {
     for i in 0..3 { _ = send("p{i}", "join p{i}\n") }
