@@ -361,6 +361,60 @@ test "whatever players do, their sugar is just what the results have announced" 
   }
 }
 
+type Turn = Int where 0 <= it <= 77
+type Fate = stays | goes_away | leaves_before_backing | leaves_on_turn(Turn)
+
+test "whoever leaves or is away, the results give each racer just what they're paid" (
+  seed: u8,
+  fates: [Fate; 4],
+) {
+  reseed(seed)
+  var room = Room()
+  racers = List.filled_by(4, at => Racer { id: PlayerId { number: at + 1 }, name: Name("p{at}") })
+  for racer in racers { room.join(racer.id, racer.name) }
+  room.hear(ann, "start")
+  watcher = PlayerId { number: 5 }
+  room.join(watcher, "watcher")
+  for seat, racer in racers {
+    if fates[seat] == :leaves_before_backing {
+      room.leave(racer.id)
+      continue
+    }
+
+    room.hear(racer.id, "back {Ant.all[seat].name} black")
+  }
+
+  for turn in 0..78 {
+    for seat, racer in racers {
+      if room.game is not none and fates[seat] == :leaves_on_turn(turn) { room.leave(racer.id) }
+    }
+
+    :turn(seat) = (room.game else break).race.phase() else panic("the race has begun")
+    if fates[seat] != :goes_away {
+      room.take_turn()
+      continue
+    }
+
+    _ = tasks.sleep(time_to_move)
+    room.hurry()
+  }
+
+  said = text_for(room.take_messages(), watcher)
+  for racer in racers {
+    [line] = said.lines().filter(line => line.starts_with("{racer.name} backed ")) else {
+      panic("the results give each racer one line")
+    }
+
+    expect line.ends_with(
+      if room.is_here(racer.id) {
+        ", and wins {room.player(racer.id).sugar}."
+      } else {
+        ", but left and wins nothing."
+      }
+    )
+  }
+}
+
 test "whatever players do, only a turn's beginning gives anybody more time" (
   actions: List<(Who, Action)>,
 ) {
