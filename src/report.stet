@@ -41,8 +41,8 @@ pub fn secrets(hand: [Card], backed: Bet?) -> Text {
   "You back {bet.first.name} and {bet.second.name}.\n{cards}"
 }
 
-// Lists the places, and shows everybody's bet. `names` is by seat.
-pub fn results(race: Race, names: [Text]) -> Text {
+// Lists the places, and shows everybody's bet. `names` and `is_here` are by seat.
+pub fn results(race: Race, names: [Text], is_here: [Bool]) -> Text {
   proved require race.phase() == :over
 
   var lines: List<Text> = ["The race is over!"]
@@ -53,9 +53,13 @@ pub fn results(race: Race, names: [Text]) -> Text {
 
   for seat, name in names {
     bet = race.bet(seat) else panic("a race only begins once everybody has backed")
-    lines.push(
-      "{name} backed {bet.first.name} and {bet.second.name}, and wins {payout.winnings(race, bet)}."
-    )
+    outcome = if is_here[seat] {
+      "and wins {payout.winnings(race, bet)}"
+    } else {
+      "but left and wins nothing"
+    }
+
+    lines.push("{name} backed {bet.first.name} and {bet.second.name}, {outcome}.")
   }
 
   lines.join("\n")

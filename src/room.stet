@@ -345,7 +345,8 @@ fn Room.move_on_at(edit self, now: MonotonicTime) {
       }))
     }
     :over => {
-      @tell_everyone(report.results(game.race, game.names()))
+      is_here = game.racers.map(racer => @is_here(racer.id))
+      @tell_everyone(report.results(game.race, game.names(), is_here))
       @pay_out()
     }
   }
