@@ -1,7 +1,7 @@
 # Notes
 
 ## Open questions about the spec
-None.
+- **May strangers keep a room busy?** Their joins use up the same 10 as anybody's. So a flood can't cost those inside anything, but it can keep a friend from getting in for as long as it lasts. Here the only remedy is a room name that they don't know.
 
 ## Rules that must always hold
 1. Stretching or releasing never changes the ants' order, or the bit of rubber that each stands on.
@@ -21,7 +21,7 @@ None.
 - A refused move costs neither the card nor the turn, and only its player hears of it. Every refusal begins with `!`.
 - Ants that aren't home at the end are placed by where they stand, and those at the same spot are in a dead heat. They share the better place, and split the prizes for the places that they fill equally, each share rounded down. Each backer of an ant gets its whole share.
 - A player has two minutes to back or to move. After that, two ants are backed at random, or their first card is discarded. After two misses in a row, their turns are passed at once until they type a line, even a blank or refused one.
-- A racer who's away like that at a deal has 10 seconds to back. If they type a line in that time, they have the usual two minutes from the deal, as the other racers do.
+- A racer who's away like that at a deal has 10 seconds to back. If they type a line in that time, they have the usual two minutes from the deal, as the other racers do. Racers' clocks are checked once a second, so each may get up to a second more.
 - A player who leaves or is disconnected can't return to that race, and isn't paid. Their turns are discards, their name stays taken until it ends, and the results show their bet with "but left and wins nothing". One who's only away is paid.
 - A room holds five players, and the default one is `main`. Anybody who knows its name can join. Someone who joins during a race watches it, and plays in the next.
 - A room takes at most 10 joins in any 10 seconds. Another is refused as busy, unless the room is full or the name is taken, and its connection stays open. Refused joins don't count, and a room that empties forgets its count.

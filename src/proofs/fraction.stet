@@ -152,6 +152,7 @@ proof fn line_cuts_alike(line: Line, xs: Span, x: Fraction, ys: Span, y: Fractio
   require line.height_above(xs.from, ys.from) == 0, line.height_above(xs.to, ys.to) == 0
   claim cut_alike(xs, x, ys, y)
 
+  // Both parts of the span rise at the line's slope, so they keep their ratio.
   spec rise = line.rise * (ys.from.denominator * y.denominator * ys.to.denominator)
   spec run = line.run * (xs.from.denominator * x.denominator * xs.to.denominator)
   same_slope_same_ratio(xs.before(x), xs.after(x), ys.before(y), ys.after(y), run, rise)
