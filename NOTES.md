@@ -1,7 +1,7 @@
 # Notes
 
 ## Open questions about the spec
-- **May strangers keep a room busy?** Their joins use up the same 10 as anybody's. So a flood can't cost those inside anything, but it can keep a friend from getting in for as long as it lasts. Here the only remedy is a room name that they don't know.
+None.
 
 ## Rules that must always hold
 1. Stretching or releasing never changes the ants' order, or the bit of rubber that each stands on.
@@ -12,6 +12,9 @@
 6. I'm paid once a race, for my two ants. What the results say that I win is just what I'm paid.
 7. An ant that finishes ahead always pays more than one behind it. The five ants together never pay more than 20, and no bet wins more than 16.
 8. However fast strangers come and go, I keep my seat and my sugar.
+9. A bot never cheats. What it backs and plays depends only on its own cards and bet, on what a watcher could know, and on chance: never on anybody else's cards or bet, or on the deck's order.
+10. A bot obeys the same rules as I do, and never holds up a race.
+11. Nothing that anybody does with bots costs me my seat or my sugar.
 
 ## Other rules
 - A race starts with the ants at 4 cm and pins at 20 and 40. Ants may share a spot, and walk past pins and each other.
@@ -23,10 +26,17 @@
 - A player has two minutes to back or to move. After that, two ants are backed at random, or their first card is discarded. After two misses in a row, their turns are passed at once until they type a line, even a blank or refused one.
 - A racer who's away like that at a deal has 10 seconds to back. If they type a line in that time, they have the usual two minutes from the deal, as the other racers do. Racers' clocks are checked once a second, so each may get up to a second more.
 - A player who leaves or is disconnected can't return to that race, and isn't paid. Their turns are discards, their name stays taken until it ends, and the results show their bet with "but left and wins nothing". One who's only away is paid.
-- A room holds five players, and the default one is `main`. Anybody who knows its name can join. Someone who joins during a race watches it, and plays in the next.
-- A room takes at most 10 joins in any 10 seconds. Another is refused as busy, unless the room is full or the name is taken, and its connection stays open. Refused joins don't count, and a room that empties forgets its count.
+- A room holds five people, whatever bots it has, and the default one is `main`. Anybody who knows its name can join. Someone who joins during a race watches it, and plays in the next.
+- A room takes at most 10 joins in any 10 seconds, counting strangers' and bots'. Another is refused as busy, unless the room is full or the name is taken, and its connection stays open. Refused joins don't count, and a room that empties forgets its count. So a flood can keep a friend out for as long as it lasts, and the only remedy is a room name that strangers don't know.
 - Turns go in the order of joining. Each race's first turn goes to the next player after the one who last had it, whoever has come or gone. Sugar adds up for as long as a player stays connected, and nothing is saved.
 - Names of players and rooms are 1 to 12 ASCII letters or digits. All input is read as lower case.
 - Until a client has joined, any line but a blank one or a well-formed `join` closes the connection. After that, a bad line or one over 256 bytes is only refused.
 - The server takes 2,000 connections. It drops one that's silent for 30 minutes, reads nothing that it's sent for a minute, or falls 64 KB behind.
 - Nobody is dropped for silence while they watch a race, and their 30 minutes begin again when it ends.
+- `bot` adds a bot with no sugar, under the first free name of bot1 to bot4, and `dismiss` forgets its sugar. A person who asks for one of those names is told that it's taken, even by a room that's full.
+- Their refusals come in this order: `dismiss` names no bot that's here; a race is on; `bot` finds five or more players, counting bots; the room is busy.
+- If `start` finds more than five players, bots leave before the deal, highest number first, until five remain.
+- A race goes on while any person is in the room, even one who's watching or away. When the last person leaves, the bots and the race go too.
+- A bot is dealt in, takes its share of first turns, is paid and is reported just as a person is. It never starts a race, runs out of time or is away.
+- A bot backs or moves 1 to 3 seconds after the race begins to wait for it, whatever its cards and bet. That holds with 500 rooms of four bots racing, and a `look` is then answered within half a second.
+- Over 1,000 two-player races, a bot wins at least 1 sugar a race more than a player who backs red and gold, makes the longest walk that they can for either, and otherwise discards their first card.
