@@ -13,10 +13,15 @@ pub fn shuffled_deck() -> List<Card> {
   deck
 }
 
-// For a racer who hasn't backed in time.
-pub fn random_bet() -> Bet {
+pub fn shuffled_ants() -> List<Ant> {
   var ants = copy Ant.all
   shuffle(edit ants)
+  ants
+}
+
+// For a racer who hasn't backed in time.
+pub fn random_bet() -> Bet {
+  ants = shuffled_ants()
   Bet { first: ants[0], second: ants[1] }
 }
 
