@@ -1,8 +1,9 @@
 // How a computer player backs and moves. It's given the rope and its own cards and bet, and never
 // the race, so it has nothing to cheat with.
-import ./cards { Card, Move }
+import ./cards { Card, Move, Pull, max_pull }
+import ./fraction { Fraction }
 import ./race { Bet }
-import ./rope { Ant, Rope }
+import ./rope { Ant, Mark, Pin, Rope }
 
 // Backs the two ants that its cards would walk furthest. Ties go by the order of `ants`, which is
 // shuffled so that no ant is a better guess at the bet than another.
@@ -23,7 +24,7 @@ const least_gain = 0.25  // It would rather be rid of its worst card than gain l
 
 // Makes the move that gains most, of those that its cards and the rope allow.
 pub fn choose_move(rope: Rope, hand: [Card], bet: Bet) -> Move uses nothing {
-  for Idea { move, .. } in best_first(hand, bet) {
+  for Idea { move, .. } in best_first(rope, hand, bet) {
     if cards.find_card(hand, move) is not none and is_possible(rope, move) { return move }
   }
 
@@ -31,8 +32,16 @@ pub fn choose_move(rope: Rope, hand: [Card], bet: Bet) -> Move uses nothing {
   :discard(worst + 1)
 }
 
-fn best_first(hand: [Card], bet: Bet) -> List<Idea> {
+// The rope's moves are all weighed, whatever cards the bot has, so that the time taken can't tell.
+fn best_first(rope: Rope, hand: [Card], bet: Bet) -> List<Idea> {
+  riders =
+    Ant.all.map(ant => Rider { ground: roughly(rope.spot(ant).ground), weight: weight(bet, ant) })
+
+  marks = rope.pins.map(pin => pin.mark)
   ideas = walks(hand, bet)
+    + stretches(riders, marks)
+    + releases(riders, marks, rope.pins)
+    + pins(rope, riders, marks)
   ideas.filter(idea => idea.gain >= least_gain).sorted_by(idea => -idea.gain)
 }
 
@@ -75,6 +84,68 @@ fn walks(hand: [Card], bet: Bet) -> List<Idea> {
     :walk(_, steps) | :walk_any(steps) = card else continue
     for ant in [bet.first, bet.second] {
       ideas.push(Idea { move: :walk(ant, steps), gain: F64(steps) * weight(bet, ant) })
+    }
+  }
+
+  ideas
+}
+
+// Rough positions are much quicker to weigh, and they only ever decide which move to try.
+fn roughly(position: Fraction) -> F64 { F64(position.numerator) / F64(position.denominator) }
+
+data Rider { ground: F64, weight: F64 }
+
+// What the lead gains for each centimeter that this pin moves toward the sugar. It carries the ants
+// between its two neighbors, and the nearer that one is to it, the further that one goes.
+fn leverage(riders: [Rider], marks: [Mark], at: Int) -> F64 {
+  if at == 0 or at == marks.size - 1 { return 0.0 }
+  (left, pin, right) = (F64(marks[at - 1]), F64(marks[at]), F64(marks[at + 1]))
+  riders.sum(rider => {
+    if rider.ground <= left or rider.ground >= right { return 0.0 }
+    neighbor = if rider.ground < pin { left } else { right }
+    rider.weight * (rider.ground - neighbor) / (pin - neighbor)
+  })
+}
+
+// A stretch gains in proportion to its pull, so only the longest that fits is weighed.
+fn stretches(riders: [Rider], marks: [Mark]) -> List<Idea> {
+  var ideas = List<Idea>()
+  for at in 0..marks.size - 1 {
+    var longest = max_pull
+    if at > 0 { longest = min(longest, marks[at] - marks[at - 1] - 1) }
+    if at + 2 < marks.size { longest = min(longest, marks[at + 2] - marks[at + 1] - 1) }
+    pull = Pull.of(longest) else continue
+    gain = F64(pull) * (leverage(riders, marks, at + 1) - leverage(riders, marks, at))
+    ideas.push(Idea { move: :stretch(marks[at], marks[at + 1], pull), gain })
+  }
+
+  ideas
+}
+
+// The rubber that a pin held slides to where the tension is even.
+fn releases(riders: [Rider], marks: [Mark], held: [Pin]) -> List<Idea> {
+  var ideas = List<Idea>()
+  for at in 1..marks.size - 1 {
+    (from, to) = (roughly(held[at - 1].rubber), roughly(held[at + 1].rubber))
+    part = (roughly(held[at].rubber) - from) / (to - from)
+    slide = F64(marks[at - 1] - marks[at]) + part * F64(marks[at + 1] - marks[at - 1])
+    ideas.push(Idea { move: :release(marks[at]), gain: slide * leverage(riders, marks, at) })
+  }
+
+  ideas
+}
+
+// A pin moves nothing, so it counts as half of the best stretch that could follow it. It has most
+// leverage right beside an ant.
+fn pins(rope: Rope, riders: [Rider], marks: [Mark]) -> List<Idea> {
+  var ideas = List<Idea>()
+  for ant in Ant.all {
+    behind = rope.spot(ant).ground.floor()
+    for beside in [behind, behind + 1] {
+      mark = Mark.of(beside) else continue
+      if marks.has(mark) { continue }
+      next = stretches(riders, (marks + [mark]).sorted()).max_by(idea => idea.gain) else continue
+      ideas.push(Idea { move: :pin(mark), gain: next.gain / 2.0 })
     }
   }
 

@@ -4,7 +4,7 @@ import ./picture
 import ./race { Bet }
 import ./rope { Ant, Mark, Steps }
 
-pub type Command = start | back(Bet) | play(Move) | look | exact | help
+pub type Command = add_bot | start | back(Bet) | play(Move) | look | exact | help
 
 pub fn help() -> Text {
   """
@@ -14,6 +14,7 @@ pub fn help() -> Text {
     A dead heat splits its prizes equally, rounded down to whole sugar.
     Ants ride on the rubber under their feet, but a step is always 1 cm of ground.
     So walk your ants over squeezed rubber, and then release it!
+      bot              add a computer player, between races
       start            deal a race to everybody in the room
       back red gold    back two of red, gold, green, blue and black
       walk red 7       walk an ant as many steps as your card says
@@ -32,6 +33,7 @@ pub fn help() -> Text {
 // Reads a line that's in lower case.
 pub fn parse(line: Str) -> Command? {
   match line.words().list() {
+    ["bot"] => :add_bot
     ["start"] => :start
     ["look"] => :look
     ["exact"] => :exact

@@ -15,7 +15,7 @@ pub data Outbox { text: Text = "", is_last: Bool = false }
 // Where to find a player who has joined.
 pub data Ticket { room: Name, player: PlayerId }
 
-// A room lasts only while somebody is in it, so the limit on connections limits both tables.
+// A room lasts only while a person is in it, so the limit on connections limits both tables.
 pub type Lobby {
   rooms: Table<Text, Room> = Table(),
   outboxes: Table<PlayerId, Outbox> = Table(),
@@ -48,9 +48,10 @@ fn Outbox.add(edit self, text: Str) {
   @text.add(if @is_last { "! You fell too far behind. Goodbye.\n" } else { "{text}\n" })
 }
 
-// Moves a room's messages to its players' outboxes.
+// Moves a room's messages to its players' outboxes. A bot has none.
 fn Lobby.deliver(edit self, edit tx: Tx, room_name: Str) {
   for Message { to, text } in @rooms.at_to_edit(room_name).take_messages() {
+    if to.is_bot { continue }
     @outboxes.at_to_edit(to).add(text)
     tx.wake_all(output_for(to))
   }

@@ -15,6 +15,14 @@ test "nothing is kept once everybody has left, even in the middle of a race" {
   expect lobby.rooms.is_empty() and lobby.outboxes.is_empty()
 }
 
+test "bots and their race go with the last person" {
+  var lobby = Lobby {}, tx = Tx.for_test()
+  ann = lobby.join(edit tx, "attic", "ann")
+  for line in ["bot", "bot", each("look", "start")] { lobby.hear(edit tx, ann, line) }
+  lobby.leave(edit tx, ann)
+  expect lobby.rooms.is_empty() and lobby.outboxes.is_empty()
+}
+
 test "a room that empties forgets its count of joins" {
   var lobby = Lobby {}, tx = Tx.for_test()
   ann = lobby.join(edit tx, "attic", "ann")

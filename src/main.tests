@@ -552,3 +552,79 @@ test "a flood of joins costs a racer neither her seat nor her sugar" with scenar
       .ends_with("Sugar so far: ann 16. Type start to race again.\n")
   })
 }
+
+const name_taken = "! That name is taken in this room. Try another.\n"
+
+// Types a line after which the race waits for bot1, and returns all that's heard until it has
+// acted.
+fn wait_for_bot(line: Str) -> Text {
+  sent_at = Clock.monotonic()
+  var heard = send("ann", "{line}\n")
+  wait_until(sent_at + 850ms)
+  expect not heard.contains("\nbot1 ") and write_bytes("ann", "", 149ms).bytes().is_empty()
+  heard.add(write_bytes("ann", "", 2s).bytes().utf8_lossy())
+  expect heard.count("\nbot1 ") - heard.count("\nbot1 backed ") == 1
+  heard
+}
+
+// The number that follows `label`, as in "red pays 6".
+fn number_after(text: Str, label: Str) -> Int {
+  rest = text.cut_text(label).1 else panic("it doesn't say {label}")
+  rest.words().first()?.trim_chars(ascii_set(",.")).to_int() else panic("no number follows {label}")
+}
+
+// What the results say that bot1's two ants pay.
+fn bot_winnings(results: Str) -> Int {
+  [first, "and", second, ..] = (results.cut_text("bot1 backed ").1 else "").words().list() else {
+    panic("the results give each racer's bet")
+  }
+
+  [first, second.trim_suffix(",")].sum(ant => number_after(results, "{ant.pad_end(5)} pays "))
+}
+
+test "somebody who's alone races a bot, which takes 1 to 3 seconds and keeps its secrets"
+    with scenarios {
+  with_server(() => {
+    _ = send("ann", "join ann\n")
+    expect send("ann", "start\n") == "! A race needs at least two players. Type bot to add one.\n"
+    expect send("ann", "bot\n") == "bot1 joins. Here now: ann, bot1.\n"
+    var heard = wait_for_bot("start\nback red gold"), turns = 1
+    expect heard.starts_with("A new race! Turns go ann, bot1.\n")
+    expect heard.contains("ann has backed two ants.\nbot1 has backed two ants.\n")
+    while not heard.contains("The race is over!") {
+      expect heard.count("Your cards:") == turns + 1
+        and heard.count("You back red and gold") == turns
+      expect not heard.contains("bot1 backed")
+      wait(137ms * turns)
+      heard.add(wait_for_bot("discard 1"))
+      turns += 1
+    }
+
+    won = bot_winnings(heard)
+    expect heard.contains(", and wins {won}.\nSugar so far: bot1 {won}, ann ")
+    expect send("ann", "start\n").starts_with("A new race! Turns go bot1, ann.\n")
+  })
+}
+
+test "a person can't have a bot's name, even in an empty room or a full one" with scenarios {
+  with_server(() => {
+    people = each(0, 5)
+    for i in 0..people { _ = send("p{i}", "join p{i} other\n") }
+    for name in ["bot1", "bot2", "BOT3", "bot4"] {
+      expect send("ann", "join {name} other\n").ends_with(name_taken)
+    }
+
+    if people > 0 { _ = send("p0", "quit\n") }
+    expect send("ann", "join bot5 other\n").starts_with("bot5 joins.")
+  })
+}
+
+test "bots race on with somebody who's away, and are never away themselves" with scenarios {
+  with_server(() => {
+    _ = send("ann", "join ann\nbot\nbot\nbot\nbot\nstart\n")
+    wait(7m)
+    heard = receive("ann")
+    expect heard.count("has run out of time.") == 2 and heard.count("ann has run out of time.") == 2
+    expect heard.count(", and wins ") == 5 and heard.ends_with("Type start to race again.\n")
+  })
+}

@@ -1,5 +1,6 @@
 // The players who race together, and what each of them is told.
 import rate_limit { Window, WindowLimit }
+import ./bot
 import ./cards { Move }
 import ./commands { Command }
 import ./luck
@@ -7,7 +8,7 @@ import ./payout
 import ./picture
 import ./race { Bet, Foul, PlayerCount, Race, max_players }
 import ./report
-import ./rope { Snag }
+import ./rope { Ant, Snag }
 
 part secrecy, proofs/secrecy
 
@@ -15,11 +16,16 @@ const time_to_move = 2m
 const time_to_back_if_away = 10s
 const misses_until_away = 2  // in a row. After that, the race stops waiting for that player.
 
+// So that people can follow. The lobby looks once a second, so a bot may take a second more.
+const bot_pause = 1s
+const bot_names: List<Name> = ["bot1", "bot2", "bot3", "bot4"]
+
 // Everybody hears of each join, so a flood of them would fill a slow reader's outbox.
 const join_limit = WindowLimit { n: 10, per: 10s }
 
 // Identifies one connection. It's never used again, so nobody inherits the seat of one who left.
-pub data PlayerId { number: Int }
+// Or else it gives a bot's place in `bot_names`, which is safe to reuse since no bot leaves a race.
+pub data PlayerId { number: Int, is_bot: Bool = false }
 
 // The name of a player or a room. Others see it, so it can't hold anything that looks like a
 // message.
@@ -31,7 +37,8 @@ pub table Refusal | reason: Str {
   room_full       | "That room is full. Try another: join NAME ROOM"
   name_taken      | "That name is taken in this room. Try another."
   room_busy       | "That room is busy. Try again in a few seconds."
-  too_few         | "A race needs at least two players."
+  too_few         | "A race needs at least two players. Type bot to add one."
+  no_seat_for_bot | "There's no seat for a bot."
   race_is_on      | "A race is already on."
   no_race         | "No race is on. Type start to deal one."
   only_watching   | "You're watching this race, and can play in the next."
@@ -66,7 +73,10 @@ pub type Room {
 
 pub fn Room.new() -> Room { Room {} }
 
-pub fn Room.is_empty(self) -> Bool { @players.is_empty() }
+fn Room.people(self) -> List<Player> { @players.filter(player => not player.id.is_bot) }
+
+// Bots don't keep a room going, even in the middle of a race.
+pub fn Room.is_empty(self) -> Bool { @people().is_empty() }
 
 pub fn Room.is_watching(self, id: PlayerId) -> Bool {
   @game is some(game) and game.seat_of(id) is none
@@ -115,19 +125,37 @@ fn Room.join_at(edit self, id: PlayerId, name: Name, now: MonotonicTime) {
   // Nobody hears of a refused join.
   claim if fails { @players == old @players and @unsent == old @unsent }
 
+  if bot_names.has(name) { fail Refusal.name_taken }
   if @players.size >= max_players { fail Refusal.room_full }
   is_racing = @game is some(game) and game.racers.any(racer => racer.name == name)
   if is_racing or @players.any(player => player.name == name) { fail Refusal.name_taken }
-  if @joins.try_take(join_limit, now) is not :allowed { fail Refusal.room_busy }
 
-  @players.push(Player { id, name })
-  @tell_everyone("{name} joins. {@roll_call()}")
+  @admit(id, name, now)
   if @game is none {
     return @tell(id, "Type help for the rules, or start once everybody is here.")
   }
 
   @tell(id, Refusal.only_watching.reason)
   @look(id)
+}
+
+fn Room.admit(edit self, id: PlayerId, name: Name, now: MonotonicTime) {
+  // Even a refusal may tidy the window, and a refused command has to change nothing.
+  var joins = @joins
+  if joins.try_take(join_limit, now) is not :allowed { fail Refusal.room_busy }
+  @joins = joins
+  @players.push(Player { id, name })
+  @tell_everyone("{name} joins. {@roll_call()}")
+}
+
+fn bot_id(number: Int) -> PlayerId { PlayerId { number, is_bot: true } }
+
+fn Room.add_bot(edit self) {
+  if @game is not none { fail Refusal.race_is_on }
+  if @players.size >= max_players { fail Refusal.no_seat_for_bot }
+  free = bot_names.find_where(name => @players.all(player => player.name != name))
+    else panic("a person has one of the seats, so there's a name for each of the others")
+  @admit(bot_id(free), bot_names[free], Clock.monotonic())
 }
 
 pub fn Room.leave(edit self, id: PlayerId) {
@@ -144,7 +172,8 @@ pub fn Room.leave(edit self, id: PlayerId) {
 
 // A racer who's away is only ever waited for to back, since their turns are passed at once.
 fn Room.time_allowed(self, seat: Int) -> Duration {
-  if @is_playing(@current().racers[seat].id) { time_to_move } else { time_to_back_if_away }
+  id = @current().racers[seat].id
+  if id.is_bot { bot_pause } else if @is_playing(id) { time_to_move } else { time_to_back_if_away }
 }
 
 pub fn Room.is_overdue(self) -> Bool {
@@ -153,15 +182,34 @@ pub fn Room.is_overdue(self) -> Bool {
   game.race.awaited_seats().any(seat => waited >= @time_allowed(seat))
 }
 
-// Acts for each racer who has run out of time.
+// Acts for each bot whose pause is over, and each person who has run out of time.
 pub fn Room.hurry(edit self) {
-  while @is_overdue() { @time_out() }
+  while @is_overdue() {
+    seat = @first_due()
+    if @current().racers[seat].id.is_bot { @prompt_bot(seat) } else { @time_out() }
+  }
+}
+
+fn Room.first_due(self) -> Int {
+  awaited = @current().race.awaited_seats()
+  awaited.min_by(seat => @time_allowed(seat)) else panic("an overdue race awaits somebody")
+}
+
+// A bot's command goes the same way as one that a person types.
+fn Room.prompt_bot(edit self, seat: Int) {
+  command = @current().bot_command(seat, luck.shuffled_ants())
+  @answer(@current().racers[seat].id, command)
+}
+
+fn Game.bot_command(self, seat: Int, shuffled_ants: [Ant]) -> Command {
+  hand = @race.hand(seat)
+  bet = @race.bet(seat) else return :back(bot.choose_bet(hand, shuffled_ants))
+  :play(bot.choose_move(@race.rope, hand, bet))
 }
 
 // Acts for the racer whose time runs out first.
 fn Room.time_out(edit self) {
-  awaited = @current().race.awaited_seats()
-  seat = awaited.min_by(seat => @time_allowed(seat)) else panic("an overdue race awaits somebody")
+  seat = @first_due()
   Racer { id, name } = copy @current().racers[seat]
   @player(id).misses += 1
   @tell_everyone("{name} has run out of time.")
@@ -226,6 +274,7 @@ fn Room.obey(edit self, id: PlayerId, command: Command) {
     :help => @tell(id, commands.help())
     :look => @look(id)
     :exact => @tell(id, picture.exact_positions((@game else fail Refusal.no_race).race.rope))
+    :add_bot => @add_bot()
     :start => @start()
     :back(bet) => {
       @back(@seat_of(id), bet)

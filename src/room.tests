@@ -1,6 +1,6 @@
 import random
 import tasks
-import ./rope { Ant }
+import ./rigged
 
 // Makes the same draws whenever it has the same seed.
 shared type SeededLuck { rng: random.Rng }
@@ -59,7 +59,7 @@ fn Room.take_turn(edit self) {
 test "commands at the wrong time are refused" {
   var room = Room()
   room.join(ann, "ann")
-  expect room.reply(ann, "start") == "! A race needs at least two players."
+  expect room.reply(ann, "start") == "! A race needs at least two players. Type bot to add one."
   expect room.reply(ann, each("discard 1", "back red gold", "exact"))
     .starts_with("! No race is on.")
   room.join(bob, "bob")
@@ -553,4 +553,67 @@ test "nor does it in a long race, in which she makes every kind of move, and the
   for deed in ["walks", "pins", "stretches", "releases", "discards", "has run out", "leaves"] {
     expect text_for(heard, cy).contains("ann {deed}")
   }
+}
+
+const bot1 = bot_id(0)
+
+// It's bot1's turn in a race against ann.
+fn room_with_bot_to_play(race: Race) -> Room {
+  var room = Room()
+  room.join(ann, "ann")
+  room.hear(ann, "bot")
+  room.player(ann).has_gone_first = true
+  room.hear(ann, "start")
+  room.current().race = race
+  _ = room.take_messages()
+  room
+}
+
+test "a bot that has no move, or whose best is too fine, discards after its usual pause" {
+  moves = each([Move.release(20), :release(40)].list(), rigged.fine_moves)
+  var room = room_with_bot_to_play(rigged.race_after(moves, [cards.Card.release; 5]))
+  _ = tasks.sleep(990ms)
+  expect not room.is_overdue()
+  _ = tasks.sleep(10ms)
+  room.hurry()
+  messages = room.take_messages()
+  expect text_for(messages, ann).starts_with("bot1 discards.\nYou back red and gold.\n")
+  expect text_for(messages, bot1) == "bot1 discards.\nWaiting for ann to play."
+}
+
+// Deals bot1 the same cards and luck whatever `seed` is, while ann, who only discards, gets others.
+// Returns its bet and what a watcher hears, at each tenth of a second until the results.
+fn watch_bot(own_seed: Int, seed: Int) -> List<Text> {
+  reseed(own_seed)
+  own = luck.shuffled_deck()
+  reseed(seed)
+  (anns, anns_bet) = (luck.shuffled_deck(), luck.random_bet())
+  draws = List.filled_by(68, at => if at % 2 == 0 { own[5 + at / 2] } else { anns[5 + at / 2] })
+  var room = room_with_bot_to_play(Race(2, draws.reversed() + anns[..5] + own[..5]))
+  room.join(cy, "cy")
+  room.hear(ann, "back {anns_bet.first.name} {anns_bet.second.name}")
+
+  reseed(own_seed)
+  var heard = List<Text>()
+  while room.game is some(game) {
+    if game.race.bet(0) is some(bet) { heard.push("{bet}") }
+    if game.race.phase() == :turn(1) {
+      room.hear(ann, "discard {1 + seed % game.race.hand(1).size}")
+    }
+
+    _ = tasks.sleep(100ms)
+    room.hurry()
+    heard.push(text_for(room.take_messages().filter(message => not is_result(message.text)), cy))
+  }
+
+  heard
+}
+
+test "a bot's bet, moves and pauses don't depend on anybody else's cards or bet, or on the deck" (
+  own_seed: u8,
+  seed: u8,
+) {
+  heard = watch_bot(own_seed, seed)
+  expect heard == watch_bot(own_seed, Int(seed) + 1)
+  expect heard.any(text => text.starts_with("bot1 walks"))
 }
