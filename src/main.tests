@@ -628,3 +628,55 @@ test "bots race on with somebody who's away, and are never away themselves" with
     expect heard.count(", and wins ") == 5 and heard.ends_with("Type start to race again.\n")
   })
 }
+
+// Has these racers discard whenever they may, and returns all that ann hears up to the totals.
+fn race_to_the_end(racers: [Str]) -> Text {
+  var heard = ""
+  for _ in 0..78 * 3 {
+    for name in racers {
+      reply = send(name, "discard 1\n")
+      if name == "ann" { heard.add(reply) }
+    }
+
+    wait(1s)
+    heard.add(receive("ann"))
+    if heard.contains("Sugar so far:") { break }
+  }
+
+  for name in racers { _ = receive(name) }
+  heard
+}
+
+// Reads a player's total from the end of a race.
+fn total(results: Str, name: Str) -> Int {
+  number_after(results.cut_text("Sugar so far:").1 else panic("the race is over"), " {name} ")
+}
+
+test "people come first: bots never fill a room, and leave before a deal to make way"
+    with scenarios {
+  with_server(() => {
+    _ = send("ann", "join ann\n{"bot\n".repeat(4)}")
+    expect send("bob", "join bob\n")
+      .contains("bob joins. Here now: ann, bot1, bot2, bot3, bot4, bob.\n")
+    expect send("bob", "start\nback green blue\n")
+      .starts_with("bot4 leaves.\nA new race! Turns go ann, bot1, bot2, bot3, bob.\n")
+    for name in ["cy", "dee", "eve"] {
+      expect send(name, "join {name}\n").contains("You're watching this race")
+    }
+
+    expect send("fay", "join fay\n").contains("! That room is full.")
+    expect send("cy", "start\n").ends_with("! A race is already on.\n")
+    _ = send("ann", "back red gold\n")
+    first = race_to_the_end(["ann", "bob"])
+    expect not first.contains("leaves.")
+
+    expect send("ann", "start\n").starts_with(
+      "bot3 leaves.\nbot2 leaves.\nbot1 leaves.\nA new race! Turns go bob, cy, dee, eve, ann.\n"
+    )
+    people = ["bob", "cy", "dee", "eve", "ann"]
+    for name in people { _ = send(name, "back red gold\n") }
+    second = race_to_the_end(people)
+    expect total(first, "ann") + total(first, "bob") > 0
+    for name in ["ann", "bob"] { expect total(second, name) == total(first, name) + 8 }
+  })
+}

@@ -6,7 +6,7 @@ import ./commands { Command }
 import ./luck
 import ./payout
 import ./picture
-import ./race { Bet, Foul, PlayerCount, Race, max_players }
+import ./race { Bet, Foul, PlayerCount, Race, max_players, min_players }
 import ./report
 import ./rope { Ant, Snag }
 
@@ -126,7 +126,7 @@ fn Room.join_at(edit self, id: PlayerId, name: Name, now: MonotonicTime) {
   claim if fails { @players == old @players and @unsent == old @unsent }
 
   if bot_names.has(name) { fail Refusal.name_taken }
-  if @players.size >= max_players { fail Refusal.room_full }
+  if @people().size >= max_players { fail Refusal.room_full }
   is_racing = @game is some(game) and game.racers.any(racer => racer.name == name)
   if is_racing or @players.any(player => player.name == name) { fail Refusal.name_taken }
 
@@ -304,7 +304,19 @@ fn Room.look(edit self, id: PlayerId) {
 
 fn Room.start(edit self) {
   if @game is not none { fail Refusal.race_is_on }
-  count = PlayerCount.of(@players.size) else fail Refusal.too_few
+  if @players.size < min_players { fail Refusal.too_few }
+  @make_way_for_people()
+  @deal()
+}
+
+fn Room.make_way_for_people(edit self) {
+  for number in reverse 0..bot_names.size {
+    if @players.size > max_players and @is_here(bot_id(number)) { @leave(bot_id(number)) }
+  }
+}
+
+fn Room.deal(edit self) {
+  count = PlayerCount.of(@players.size) else panic("a room never has more people than seats")
   race = Race(count, luck.shuffled_deck())
 
   // The first turn moves one player along with each race, whoever has come or gone.
