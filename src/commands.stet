@@ -4,7 +4,9 @@ import ./picture
 import ./race { Bet }
 import ./rope { Ant, Mark, Steps }
 
-pub type Command = add_bot | start | back(Bet) | play(Move) | look | exact | help
+pub type Command = add_bot | dismiss(Text) | start | back(Bet) | play(Move) | look | exact | help
+
+pub const how_to_dismiss = "Name a bot that's here, as in: dismiss bot1"
 
 pub fn help() -> Text {
   """
@@ -15,6 +17,7 @@ pub fn help() -> Text {
     Ants ride on the rubber under their feet, but a step is always 1 cm of ground.
     So walk your ants over squeezed rubber, and then release it!
       bot              add a computer player, between races
+      dismiss bot1     send one away, between races
       start            deal a race to everybody in the room
       back red gold    back two of red, gold, green, blue and black
       walk red 7       walk an ant as many steps as your card says
@@ -34,6 +37,7 @@ pub fn help() -> Text {
 pub fn parse(line: Str) -> Command? {
   match line.words().list() {
     ["bot"] => :add_bot
+    ["dismiss", name] => :dismiss(name)
     ["start"] => :start
     ["look"] => :look
     ["exact"] => :exact
@@ -61,6 +65,7 @@ fn pull(word: Str) -> Pull? { Pull.of(try word.to_int()) }
 // Says what a line that `parse` couldn't read should have looked like.
 pub fn usage(line: Str) -> Text {
   match line.words().first() else "" {
+    "dismiss" => how_to_dismiss
     "back" => "Name two different ants, as in: back red gold"
     "walk" => "Name an ant and the steps on your card, as in: walk red 7"
     "pin" => "Name a mark from 1 to 59, as in: pin 30"

@@ -7,6 +7,8 @@ expect parse("discard 2") == :play(:discard(2))
 
 test "a line that's out of range or incomplete isn't a command" {
   line = each(
+    "dismiss",
+    "dismiss bot1 bot2",
     "back red red",
     "back red",
     "back red pink",
@@ -25,7 +27,7 @@ test "a line that's out of range or incomplete isn't a command" {
 
 test "the help fits in 80 columns, and its examples can be typed" {
   expect help().lines().all(line => line.size <= 80)
-  for example in help().lines()[6..12] { expect parse(example[..18]) is not none }
+  for example in help().lines()[6..13] { expect parse(example[..18]) is not none }
 }
 
 expect help().contains("A dead heat splits its prizes")

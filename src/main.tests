@@ -629,17 +629,17 @@ test "bots race on with somebody who's away, and are never away themselves" with
   })
 }
 
-// Has these racers discard whenever they may, and returns all that ann hears up to the totals.
+// Has these racers discard whenever they may, and returns all that the first of them hears.
 fn race_to_the_end(racers: [Str]) -> Text {
   var heard = ""
   for _ in 0..78 * 3 {
     for name in racers {
       reply = send(name, "discard 1\n")
-      if name == "ann" { heard.add(reply) }
+      if name == racers[0] { heard.add(reply) }
     }
 
     wait(1s)
-    heard.add(receive("ann"))
+    heard.add(receive(racers[0]))
     if heard.contains("Sugar so far:") { break }
   }
 
@@ -678,5 +678,102 @@ test "people come first: bots never fill a room, and leave before a deal to make
     second = race_to_the_end(people)
     expect total(first, "ann") + total(first, "bob") > 0
     for name in ["ann", "bob"] { expect total(second, name) == total(first, name) + 8 }
+  })
+}
+
+const name_a_bot = "! Name a bot that's here, as in: dismiss bot1\n"
+
+test "a bot takes the first free name, and each refusal is private and comes in its order"
+    with scenarios {
+  with_server(() => {
+    _ = send("ann", "join ann\nbot\nbot\nbot\n")
+    expect send("ann", "dismiss bot2\n") == "bot2 leaves.\n"
+    expect send("ann", "dismiss bot2\n") == name_a_bot
+    expect send("ann", "bot\n") == "bot2 joins. Here now: ann, bot1, bot3, bot2.\n"
+    expect send("ann", "bot\n") == "bot4 joins. Here now: ann, bot1, bot3, bot2, bot4.\n"
+    expect send("ann", "bot\n") == "! There's no seat for a bot.\n"
+    _ = send("bob", "join bob\n")
+    _ = receive("ann")
+    for line in ["dismiss", "dismiss ann", "dismiss bot5", "dismiss bot1 bot2"] {
+      expect send("ann", "{line}\n") == name_a_bot
+    }
+
+    expect write_bytes("bob", "", 100ms).bytes().is_empty()
+    expect send("ann", "start\n")
+      .starts_with("bot4 leaves.\nA new race! Turns go ann, bot1, bot3, bot2, bob.\n")
+    for line in ["bot", "dismiss bot1"] {
+      expect send("ann", "{line}\n") == "! A race is already on.\n"
+    }
+
+    for line in ["dismiss ann", "dismiss bot4"] { expect send("ann", "{line}\n") == name_a_bot }
+    expect not receive("bob").contains("\n! ")
+  })
+}
+
+test "adding a bot is one of a room's ten joins" with scenarios {
+  with_server(() => {
+    began = Clock.monotonic()
+    _ = send("ann", "join ann\n")
+    wait_until(began + 1s)
+    expect send("ann", "bot\ndismiss bot1\n".repeat(9))
+      == "bot1 joins. Here now: ann, bot1.\nbot1 leaves.\n".repeat(9)
+    expect send("ann", "bot\n") == busy
+    wait_until(began + 2s)
+    expect send("bob", "join bob\n").ends_with(busy)
+    wait_until(began + 12s)
+    expect send("ann", "bot\n") == "bot1 joins. Here now: ann, bot1.\n"
+  })
+}
+
+test "a room that's busy and has no seat for a bot says that it has no seat" with scenarios {
+  with_server(() => {
+    _ = send("ann", "join ann\n{"bot\ndismiss bot1\n".repeat(5)}{"bot\n".repeat(4)}")
+    expect send("ann", "bot\n") == "! There's no seat for a bot.\n"
+    expect send("ann", "dismiss bot4\nbot\n") == "bot4 leaves.\n{busy}"
+  })
+}
+
+test "of three people who add a bot at once, two get one, and only one dismisses it"
+    with scenarios {
+  with_server(() => {
+    for i in 0..3 { _ = send("p{i}", "join p{i}\n") }
+    added = simulate(only: [], () => tasks.map_index(3, i => send("p{i}", "bot\n")))
+    expect added.count(reply => reply.contains("! There's no seat for a bot.")) == 1
+    expect added.all(reply => reply.contains("bot2 joins. Here now: p0, p1, p2, bot1, bot2.\n"))
+    gone = simulate(only: [], () => tasks.map_index(3, i => send("p{i}", "dismiss bot1\n")))
+    expect gone.count(reply => reply.contains(name_a_bot)) == 2
+    expect gone.all(reply => reply.count("bot1 leaves.") == 1)
+  })
+}
+
+test "a race goes on for a watcher, and bots last only as long as some person does" with scenarios {
+  with_server(() => {
+    _ = send("ann", "join ann\nbot\nstart\nback red gold\n")
+    _ = send("cy", "join cy\n")
+    wait(3s)
+    expect send("ann", "discard 1\nquit\n").contains("ann discards.\n")
+    wait(2m)
+    first = receive("cy")
+    won = bot_winnings(first)
+    expect won > 0 and first.contains("ann backed red and gold, but left and wins nothing.\n")
+    expect first.ends_with(
+      ", and wins {won}.\nSugar so far: bot1 {won}, cy 0. Type start to race again.\n"
+    )
+    wait(5m)
+    expect receive("cy") == ""
+
+    expect send("cy", "dismiss bot1\nbot\n") == "bot1 leaves.\nbot1 joins. Here now: cy, bot1.\n"
+    _ = send("cy", "start\nback red gold\n")
+    second = race_to_the_end(["cy"])
+    expect total(second, "bot1") == bot_winnings(second)
+
+    expect send("cy", "start\nback red gold\n").starts_with("A new race!")
+    wait(5s)
+    _ = send("cy", "quit\n")
+    expect send("dee", "join dee\n").ends_with(
+      "dee joins. Here now: dee.\nType help for the rules, or start once everybody is here.\n"
+    )
+    wait(5s)
+    expect receive("dee") == ""
   })
 }

@@ -39,6 +39,7 @@ pub table Refusal | reason: Str {
   room_busy       | "That room is busy. Try again in a few seconds."
   too_few         | "A race needs at least two players. Type bot to add one."
   no_seat_for_bot | "There's no seat for a bot."
+  no_such_bot     | commands.how_to_dismiss
   race_is_on      | "A race is already on."
   no_race         | "No race is on. Type start to deal one."
   only_watching   | "You're watching this race, and can play in the next."
@@ -158,6 +159,13 @@ fn Room.add_bot(edit self) {
   @admit(bot_id(free), bot_names[free], Clock.monotonic())
 }
 
+fn Room.dismiss(edit self, name: Str) {
+  id = bot_id(bot_names.find_where(known => known == name) else fail Refusal.no_such_bot)
+  if not @is_here(id) { fail Refusal.no_such_bot }
+  if @game is not none { fail Refusal.race_is_on }
+  @leave(id)
+}
+
 pub fn Room.leave(edit self, id: PlayerId) {
   name = @player(id).name
   @players.retain(player => player.id != id)
@@ -275,6 +283,7 @@ fn Room.obey(edit self, id: PlayerId, command: Command) {
     :look => @look(id)
     :exact => @tell(id, picture.exact_positions((@game else fail Refusal.no_race).race.rope))
     :add_bot => @add_bot()
+    :dismiss(name) => @dismiss(name)
     :start => @start()
     :back(bet) => {
       @back(@seat_of(id), bet)
