@@ -103,3 +103,30 @@ test "whatever strangers do over and over, a slow reader can keep up with it" (
     expect not outbox.is_last and outbox.text.size <= slow_reader_bytes
   }
 }
+
+type Order = add_bot | dismiss | start | play
+
+test "nor can a stranger outrun a slow reader with bots" (routine: [Order; 6]) {
+  var lobby = Lobby {}, tx = Tx.for_test()
+  ann = lobby.join(edit tx, "attic", "ann")
+  stranger = lobby.join(edit tx, "attic", "inquisitive")
+  for pause in [0s, 2m, 2m, 1s, 1s, 10s, 10s] {
+    _ = tasks.sleep(pause)
+    lobby.hurry(edit tx, "attic")
+    for _ in 0..500 {
+      for order in routine {
+        lines: List<Str> = match order {
+          :add_bot => ["bot"]
+          :dismiss => ["dismiss bot1"]
+          :start => ["start"]
+          :play => ["back red gold", "discard 1"]
+        }
+
+        for line in lines { lobby.hear(edit tx, stranger, line) }
+      }
+    }
+
+    outbox = lobby.take_outbox(ann.player)
+    expect not outbox.is_last and outbox.text.size <= slow_reader_bytes
+  }
+}

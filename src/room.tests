@@ -617,3 +617,73 @@ test "a bot's bet, moves and pauses don't depend on anybody else's cards or bet,
   expect heard == watch_bot(own_seed, Int(seed) + 1)
   expect heard.any(text => text.starts_with("bot1 walks"))
 }
+
+type Person = Int where 0 <= it <= 5
+type BotNumber = Int where 1 <= it <= 4
+type Seconds = Int where 0 <= it <= 130
+type Event = come | go | add_bot | dismiss(BotNumber) | start | play | pass(Seconds)
+
+// Lets time go by as the lobby does, and expects each bot to act once its second is up.
+fn Room.pass_time(edit self, seconds: Int) {
+  for _ in 0..seconds {
+    game = copy (@game else return)
+    bots = game.race.awaited_seats().map(seat => game.racers[seat]).filter(racer => racer.id.is_bot)
+    _ = tasks.sleep(1s)
+    told = @unsent.size
+    @hurry()
+    said = text_for(@unsent[told..], @people()[0].id)
+    deeds = said.lines().filter(line => line.starts_with("bot") and not line.contains(", and wins"))
+    expect deeds.map(line => line.cut(' ').0) == bots.map(racer => racer.name[..])
+  }
+}
+
+fn Room.happen(edit self, id: PlayerId, event: Event) {
+  if not @is_here(id) {
+    is_full = @people().size == 5
+    @join(id, Name("p{id.number}")) catch refusal { expect (refusal == :room_full) == is_full }
+    return
+  }
+
+  match event {
+    :come => {}
+    :go => if id != ann { @leave(id) }
+    :add_bot => @hear(id, "bot")
+    :dismiss(number) => @hear(id, "dismiss bot{number}")
+    :start => @hear(id, "start")
+    :play => for line in ["back red gold", "discard 1"] { @hear(id, line) }
+    :pass(seconds) => @pass_time(seconds)
+  }
+}
+
+test "whatever people do with bots, they keep their seats and sugar, and bots keep to the rules" (
+  bots: BotNumber,
+  events: List<(Person, Event)>,
+) {
+  var room = Room(), won = Map<PlayerId, Int>()
+  var ids = List.filled_by(6, at => PlayerId { number: at + 1 })
+  room.join(ann, "ann")
+  for _ in 0..bots { room.hear(ann, "bot") }
+
+  // Five people can each miss two turns, and bots take a second for each of the 78 cards.
+  ending = [(Person(0), Event.start)].list() + List.filled(10, (Person(0), Event.pass(130)))
+  for (person, event) in events + ending {
+    (id, before, was_racing) = (ids[person], room.people(), room.game is not none)
+    room.happen(id, event)
+    if not room.is_here(id) { ids[person] = PlayerId { number: id.number + 6 } }
+    expect before.all(player => room.is_here(player.id) or (player.id == id and event == :go))
+    if not was_racing and room.game is not none {
+      expect before.all(player => not room.is_watching(player.id))
+      expect room.players.size == room.current().racers.size
+    }
+
+    messages = room.take_messages()
+    expect not messages.any(message => message.to.is_bot and message.text.starts_with("! "))
+    won.retain((known, _) => room.is_here(known))
+    for player in room.players {
+      won.get_or_insert(player.id, 0) += announced_win(text_for(messages, player.id), player.name)
+      expect player.sugar == won[player.id] and (player.misses == 0 or not player.id.is_bot)
+    }
+  }
+
+  expect room.game is none
+}
