@@ -24,6 +24,9 @@ const least_gain = 0.25  // It would rather be rid of its worst card than gain l
 
 // Makes the move that gains most, of those that its cards and the rope allow.
 pub fn choose_move(rope: Rope, hand: [Card], bet: Bet) -> Move uses nothing {
+  claim any at in 0..hand.size { cards.pays_for(hand, at, result) }
+  claim is_possible(rope, result)
+
   for Idea { move, .. } in best_first(rope, hand, bet) {
     if cards.find_card(hand, move) is not none and is_possible(rope, move) { return move }
   }

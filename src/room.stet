@@ -126,6 +126,9 @@ fn Room.join_at(edit self, id: PlayerId, name: Name, now: MonotonicTime) {
   // Nobody hears of a refused join.
   claim if fails { @players == old @players and @unsent == old @unsent }
 
+  // Bots never fill a room.
+  claim if fails :room_full { (old @players).count(player => not player.id.is_bot) >= 5 }
+
   if bot_names.has(name) { fail Refusal.name_taken }
   if @people().size >= max_players { fail Refusal.room_full }
   is_racing = @game is some(game) and game.racers.any(racer => racer.name == name)
@@ -163,13 +166,17 @@ fn Room.dismiss(edit self, name: Str) {
   id = bot_id(bot_names.find_where(known => known == name) else fail Refusal.no_such_bot)
   if not @is_here(id) { fail Refusal.no_such_bot }
   if @game is not none { fail Refusal.race_is_on }
-  @leave(id)
+  @remove(id)
 }
 
-pub fn Room.leave(edit self, id: PlayerId) {
+fn Room.remove(edit self, id: PlayerId) {
   name = @player(id).name
   @players.retain(player => player.id != id)
   @tell_everyone("{name} leaves.")
+}
+
+pub fn Room.leave(edit self, id: PlayerId) {
+  @remove(id)
   if @game is some(game)
       and game.seat_of(id) is some(seat)
       and game.race.awaited_seats().has(seat) {
@@ -205,11 +212,27 @@ fn Room.first_due(self) -> Int {
 
 // A bot's command goes the same way as one that a person types.
 fn Room.prompt_bot(edit self, seat: Int) {
+  // Nothing else happens, so what's proved of `bot_command` and of `answer` holds for its turn.
+  claim Room.answer.calls.size == 1
+  claim before Room.answer(room, sender, command) {
+    identical(room, old self)
+      and room.game is some(game)
+      and sender == game.racers[seat].id
+      and last luck.shuffled_ants() returned ants
+      and command == game.bot_command(seat, ants)
+  }
+
+  claim every Room.answer(room, _, _) returned _ { identical(room, self) }
+
   command = @current().bot_command(seat, luck.shuffled_ants())
   @answer(@current().racers[seat].id, command)
 }
 
 fn Game.bot_command(self, seat: Int, shuffled_ants: [Ant]) -> Command {
+  // The race accepts whatever a bot does when it's waited for, even where moves are too fine.
+  claim if @race.bet(seat) is none { result is :back(_) }
+  claim if @race.phase() == :turn(seat) { result is :play(move) and @race.accepts(seat, move) }
+
   hand = @race.hand(seat)
   bet = @race.bet(seat) else return :back(bot.choose_bet(hand, shuffled_ants))
   :play(bot.choose_move(@race.rope, hand, bet))
@@ -275,8 +298,19 @@ fn Room.answer(edit self, id: PlayerId, command: Command) {
   }
 }
 
+// Every person is still in the room, with the same sugar.
+spec fn keeps_people(before: [Player], after: [Player]) -> Bool {
+  every player in before {
+    player.id.is_bot or any kept in after { kept.id == player.id and kept.sugar == player.sugar }
+  }
+}
+
 fn Room.obey(edit self, id: PlayerId, command: Command) {
   claim if fails { identical(self, old self) }
+
+  // Bots come and go at no cost to any person, and never in a race.
+  claim if command is :add_bot | :dismiss(_) | :start { keeps_people(old @players, @players) }
+  claim if command is :add_bot | :dismiss(_) and old @game is not none { fails }
 
   match command {
     :help => @tell(id, commands.help())
@@ -315,16 +349,23 @@ fn Room.start(edit self) {
   if @game is not none { fail Refusal.race_is_on }
   if @players.size < min_players { fail Refusal.too_few }
   @make_way_for_people()
+  prove identical(after_making_way(old self), self)
   @deal()
 }
 
 fn Room.make_way_for_people(edit self) {
+  claim keeps_people(old @players, @players)
+
   for number in reverse 0..bot_names.size {
-    if @players.size > max_players and @is_here(bot_id(number)) { @leave(bot_id(number)) }
+    invariant keeps_people(old @players, @players)
+
+    if @players.size > max_players and @is_here(bot_id(number)) { @remove(bot_id(number)) }
   }
 }
 
 fn Room.deal(edit self) {
+  claim keeps_people(old @players, @players)
+
   count = PlayerCount.of(@players.size) else panic("a room never has more people than seats")
   race = Race(count, luck.shuffled_deck())
 

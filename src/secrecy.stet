@@ -86,7 +86,7 @@ pub fn leaving_keeps_secrets(
   proof_only(keeps_secrets(viewer, a, b))
 }
 
-// `Room.hurry` only repeats this while the race is overdue.
+// While the race is overdue, `Room.hurry` only repeats this and `Room.prompt_bot`.
 pub fn timing_out_keeps_secrets(edit a: Room, edit b: Room, viewer: PlayerId) -> ProofOnly<Bool>
     fails nothing {
   proved require start_alike(viewer, a, b)
@@ -100,8 +100,8 @@ pub fn timing_out_keeps_secrets(edit a: Room, edit b: Room, viewer: PlayerId) ->
   proof_only(keeps_secrets(viewer, a, b))
 }
 
-// The rest are about commands, which `Room.hear` claims to hand straight to `Room.answer`. For this
-// one, each room shuffles a deck of its own.
+// The rest are about commands, which `Room.hear` and `Room.prompt_bot` claim to hand straight to
+// `Room.answer`. For this one, each room shuffles a deck of its own.
 pub fn starting_keeps_secrets(
   edit a: Room,
   edit b: Room,
@@ -115,13 +115,22 @@ pub fn starting_keeps_secrets(
     unfold Room.answer
     unfold Room.obey
     unfold Room.start
+    unfold Room.deal
   }
 
-  spec is_dealt = a.game is none and PlayerCount.of(a.players.size) is not none
+  spec is_dealt = a.game is none and a.players.size >= min_players
+  prove if is_dealt { identical(a, b) }
+  prove if is_dealt { identical(after_making_way(a), after_making_way(b)) }
   a.answer(id, :start)
   b.answer(id, :start)
   prove if not is_dealt { keeps_secrets(viewer, a, b) }
+  prove if is_dealt { a.players == b.players }
   prove if is_dealt { look_alike(a, b) }
+  prove if is_dealt { a.unsent.size == b.unsent.size }
+  prove if is_dealt {
+    every at in 0..a.unsent.size { a.unsent[at].to == b.unsent[at].to }
+  }
+
   prove if is_dealt { keeps_secrets(viewer, a, b) }
   proof_only(keeps_secrets(viewer, a, b))
 }
@@ -204,6 +213,16 @@ pub fn moving_keeps_secrets(
   prove if is_accepted and a_move is :discard(_) { keeps_secrets(viewer, a, b) }
   prove if is_accepted and a_move is not :discard(_) { keeps_secrets(viewer, a, b) }
   proof_only(keeps_secrets(viewer, a, b))
+}
+
+// Given the same cards, bet and luck, a bot does the same in any two races that look alike.
+pub proof fn bots_never_cheat(a: Room, b: Room, seat: Int, shuffled_ants: [Ant]) {
+  require look_alike(a, b)
+  claim if a.game is some(x) and b.game is some(y) and 0 <= seat < x.racers.size {
+    if x.race.hand(seat) == y.race.hand(seat) and x.race.bet(seat) == y.race.bet(seat) {
+      x.bot_command(seat, shuffled_ants) == y.bot_command(seat, shuffled_ants)
+    }
+  }
 }
 
 spec fn accepts(room: Room, id: PlayerId, move: Move) -> Bool {

@@ -78,3 +78,10 @@ proof fn moving_on_keeps_secrets(
   unfold moves_on_to(b, b_now, y)
   unfold Room.move_on_at
 }
+
+// `Room.make_way_for_people` loops too, and two rooms between races go through it alike.
+fn after_making_way(room: Room) -> Room {
+  var next = copy room
+  next.make_way_for_people()
+  next
+}
