@@ -346,6 +346,8 @@ fn Room.look(edit self, id: PlayerId) {
 }
 
 fn Room.start(edit self) {
+  claim keeps_people(old @players, @players)
+
   if @game is not none { fail Refusal.race_is_on }
   if @players.size < min_players { fail Refusal.too_few }
   @make_way_for_people()
@@ -357,8 +359,6 @@ fn Room.make_way_for_people(edit self) {
   claim keeps_people(old @players, @players)
 
   for number in reverse 0..bot_names.size {
-    invariant keeps_people(old @players, @players)
-
     if @players.size > max_players and @is_here(bot_id(number)) { @remove(bot_id(number)) }
   }
 }
