@@ -601,7 +601,9 @@ test "somebody who's alone races a bot, which takes 1 to 3 seconds and keeps its
     }
 
     won = bot_winnings(heard)
-    expect heard.contains(", and wins {won}.\nSugar so far: bot1 {won}, ann ")
+    anns = number_after(heard, "ann backed red and gold, and wins ")
+    totals = if won > anns { "bot1 {won}, ann {anns}" } else { "ann {anns}, bot1 {won}" }
+    expect heard.contains(", and wins {won}.\nSugar so far: {totals}.")
     expect send("ann", "start\n").starts_with("A new race! Turns go bot1, ann.\n")
   })
 }
