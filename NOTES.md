@@ -1,7 +1,8 @@
 # Notes
 
 ## Open questions about the spec
-None.
+- **Should `cards` give away what others have discarded?** The ticket asks for just the cards in the deck and the hands. But discards are secret, and that list would name each one as it went. With two players and an empty deck, it would also give each the other's whole hand. Rule 4 outranks the ticket, so a card that somebody else discarded stays on my list, and "no release is left" can be trusted but "1 release" may be one too many. An exact list would need discards to be made face up.
+- **Should `cards` bring back a racer who's away?** The ticket says that asking gains no time, and it never restarts a clock. But any line, even a blank one, shows that its player is there, which clears their misses and gives them the usual two minutes to back. `cards` does too.
 
 ## Rules that must always hold
 1. Stretching or releasing never changes the ants' order, or the bit of rubber that each stands on.
@@ -15,10 +16,14 @@ None.
 9. A bot never cheats. What it backs and plays depends only on its own cards and bet, on what a watcher could know, and on chance: never on anybody else's cards or bet, or on the deck's order.
 10. A bot obeys the same rules as I do, and never holds up a race.
 11. Nothing that anybody does with bots costs me my seat or my sugar.
+12. `cards` never leaves out a card that's still to come. If it says that no release is left, nobody can release a pin.
+13. Asking for `cards` costs me no card or turn, and gains me no time that a blank line wouldn't.
 
 ## Other rules
 - A race starts with the ants at 4 cm and pins at 20 and 40. Ants may share a spot, and walk past pins and each other.
 - The deck has 78 cards: for each ant, walks of 7, 7, 9, 9, 9, 11, 11 and 13 steps; 8 walks of 6 steps for any ant; 8 pins; 14 stretches; and 8 releases. It's shuffled afresh for each race, and never during one.
+- `cards` lists the whole deck, less the cards that have been played and those that the asker has discarded, by choice or by missing a turn. That's the tally that they could keep on paper, and it includes the card that took an ant home. Others' discards stay on it, even a bot's or those of a player who has left, so it can have more cards than `look` says are left to play.
+- Its walk rows give the steps on each card, smallest first, or `none`, and an ant that's home keeps its row. Its last row always counts pins, stretches and releases. Racers and watchers may ask from the deal until the results, and only the asker hears the answer.
 - Pins go at whole centimeters. A stretch squeezes the sections next to it, and can't pull a pin onto or past the next.
 - A move is too fine if it leads to any position whose lowest denominator is over 10^15.
 - A refused move costs neither the card nor the turn, and only its player hears of it. Every refusal begins with `!`.
