@@ -31,6 +31,16 @@ pub fn deck() -> List<Card> {
   cards
 }
 
+// Returns the deck, less one card for each of these.
+pub fn all_but(spent: [Card]) -> List<Card> {
+  var cards = deck()
+  for card in spent {
+    cards.remove(cards.find(card) else panic("every card comes from the deck"))
+  }
+
+  cards
+}
+
 pub fn Card.allows(self, move: Move) -> Bool {
   match move {
     :walk(ant, steps) => self == :walk(ant, steps) or self == :walk_any(steps)

@@ -29,9 +29,11 @@ pub type Race {
   hands: List<List<Card>>,
   bets: List<Bet?>,
   deck: List<Card>,
+  played: List<Card> = [],     // face up, for all to see
+  discards: List<List<Card>>,  // by seat, and as secret as the hands
   turn: Size = 0,
 }
-  claim @turn < @hands.size and @bets.size == @hands.size
+  claim @turn < @hands.size and @bets.size == @hands.size and @discards.size == @hands.size
   // `home` lists just the ants that are at the sugar, each once.
   claim every ant: Ant {
     @home.count_of(ant) == if @rope.is_home(ant) { 1 } else { 0 }
@@ -63,7 +65,8 @@ pub fn Race.new(players: PlayerCount, take deck: List<Card>) -> Race {
   var hands = List<List<Card>>()
   for _ in 0..players { hands.push(deck.split_off(deck.size - hand_size)) }
 
-  Race { rope: Rope(start_mark), hands, bets: List.filled(players, none), deck }
+  discards = List.filled(players, List<Card>())
+  Race { rope: Rope(start_mark), hands, bets: List.filled(players, none), deck, discards }
 }
 
 spec fn dealt(deck: [Card], seat: Int) -> [Card] {
@@ -79,6 +82,13 @@ pub fn Race.bet(self, seat: Int) -> Bet? { @bets[seat] }
 
 // Every turn uses up a card, so this is the most turns that the race has left.
 pub fn Race.cards_left(self) -> Int { @deck.size + @hands.sum(hand => hand.size) }
+
+// The cards that may still come, for all that a seat can tell, or a watcher if there's no seat. It
+// keeps the others' discards, since leaving those out would give them away, and in the end their
+// hands too.
+pub fn Race.still_to_come(self, seat: Int?) -> List<Card> {
+  cards.all_but(if seat is some(own) { @played + @discards[own] } else { @played })
+}
 
 pub fn Race.phase(self) -> Phase {
   claim (result == :backing) == any bet in @bets { bet is none }
@@ -202,7 +212,8 @@ pub fn Race.play(edit self, seat: Int, move: Move) {
   }
 
   if move is :walk(ant, _) and @rope.is_home(ant) { @home.push(ant) }
-  @hands[seat].remove(at)
+  spent = @hands[seat].remove(at)
+  if move is :discard(_) { @discards[seat].push(spent) } else { @played.push(spent) }
   if @deck.pop() is some(card) { @hands[seat].push(card) }
   @turn = (@turn + 1) % @hands.size
 }
