@@ -4,7 +4,16 @@ import ./picture
 import ./race { Bet }
 import ./rope { Ant, Mark, Steps }
 
-pub type Command = add_bot | dismiss(Text) | start | back(Bet) | play(Move) | look | exact | help
+pub type Command =
+  | add_bot
+  | dismiss(Text)
+  | start
+  | back(Bet)
+  | play(Move)
+  | look
+  | exact
+  | cards
+  | help
 
 pub const how_to_dismiss = "Name a bot that's here, as in: dismiss bot1"
 
@@ -27,6 +36,8 @@ pub fn help() -> Text {
       release 20       take out a pin, so that the tension evens out
       discard 2        throw away your second card, in place of a move
       look, exact      see the race and your cards, or every position in full
+      cards            list the cards still to come; what others discard is
+                       secret, so it stays on the list
       help, quit
     You have two minutes for each turn, and then your first card is discarded.
     {picture.legend}
@@ -41,6 +52,7 @@ pub fn parse(line: Str) -> Command? {
     ["start"] => :start
     ["look"] => :look
     ["exact"] => :exact
+    ["cards"] => :cards
     ["help"] => :help
     ["back", a, b] if a != b => {
       (first, second) = (try Ant.from_name(a), try Ant.from_name(b))

@@ -30,6 +30,7 @@ test "the help fits in 80 columns, and its examples can be typed" {
   for example in help().lines()[6..13] { expect parse(example[..18]) is not none }
 }
 
+expect help().contains("\n  cards  ")
 expect help().contains("A dead heat splits its prizes")
 
 test "no line panics the parser" (line: Text) {

@@ -239,6 +239,26 @@ test "a turn lasts two minutes, whatever else its player types" with scenarios {
   })
 }
 
+test "asking for the cards every ten seconds doesn't make a turn any longer" with scenarios {
+  with_server(() => {
+    _ = send("ann", "join ann\n")
+    _ = send("bob", "join bob\nstart\nback red gold\n")
+    began = Clock.monotonic()
+    expect send("ann", "back blue gold\n").ends_with("Your turn.\n")
+    _ = receive("bob")
+    for tens in 1..12 {
+      wait_until(began + 10s * tens)
+      reply = send("ann", "cards\n")
+      expect reply.starts_with("Still to come:\n") and reply.lines().size == 8
+    }
+
+    wait_until(began + 118s)
+    expect receive("bob") == ""
+    wait_until(began + 121s)
+    expect receive("bob").starts_with("ann has run out of time.\nann discards.\n")
+  })
+}
+
 // Goes on from `begin_race` until ann is away, and it's bob's turn.
 fn miss_two_turns() {
   wait(122s)

@@ -1,9 +1,9 @@
-// Puts a race into words. Only `secrets` and `results` are given a player's cards or bet.
+// Puts a race into words. Only `secrets`, `still_to_come` and `results` are given any secret.
 import ./cards { Card, Move }
 import ./payout
 import ./picture { ordinal }
 import ./race { Bet, Phase, Race }
-import ./rope { Ant, Rope }
+import ./rope { Ant, Rope, Steps }
 
 pub fn board(rope: Rope, home: [Ant], cards_left: Int) -> Text {
   "\n{picture.draw(rope, home)}\n{cards_left.with_noun("card", "cards")} left to play."
@@ -39,6 +39,27 @@ pub fn secrets(hand: [Card], backed: Bet?) -> Text {
   cards = "Your cards: {if hand.is_empty() { "none" } else { rows.join("\n            ") }}"
   bet = backed else return "{cards}\nBack two ants in secret, as in: back red gold"
   "You back {bet.first.name} and {bet.second.name}.\n{cards}"
+}
+
+// For the asker alone, since it shows what they've discarded.
+pub fn still_to_come(cards: [Card]) -> Text {
+  var lines: List<Text> = ["Still to come:"]
+  for ant in Ant.all {
+    named = cards.filter_map(card => if card is :walk(who, n) and who == ant { n } else { none })
+    lines.push(walk_row(ant.name, named))
+  }
+
+  lines.push(walk_row("ANY", cards.filter_map(card => if card is :walk_any(n) { n } else { none })))
+  pins = cards.count(card => card == :pin).with_noun("pin")
+  stretches = cards.count(card => card == :stretch).with_noun("stretch", "stretches")
+  releases = cards.count(card => card == :release).with_noun("release")
+  lines.push("  {pins}, {stretches}, {releases}")
+  lines.join("\n")
+}
+
+fn walk_row(label: Str, steps: [Steps]) -> Text {
+  listed = if steps.is_empty() { "none" } else { steps.sorted().map(n => "{n}").join(", ") }
+  "  walk {label.pad_end(5)}  {listed}"
 }
 
 // Lists the places, and shows everybody's bet. `names` and `is_here` are by seat.

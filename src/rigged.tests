@@ -20,6 +20,13 @@ pub fn race_after(moves: [Move], hand: [Card; 5]) -> Race {
   race
 }
 
+// Two players are dealt the real deck, stacked so that they can play these cards in turn.
+pub fn race_dealing(first: [Card]) -> Race {
+  order = first + cards.all_but(first)
+  hands = List.filled_by(2, seat => List.filled_by(5, at => order[2 * at + seat]))
+  Race(2, order[10..].reversed() + hands[1] + hands[0])
+}
+
 // After these, `release 30` would do most for red and gold, but it's too fine.
 pub const fine_moves: List<Move> = [
   :release(20),

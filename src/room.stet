@@ -116,6 +116,10 @@ fn Game.status(self) -> Text {
 
 fn Game.secrets(self, seat: Int) -> Text { report.secrets(@race.hand(seat), @race.bet(seat)) }
 
+fn Game.still_to_come(self, asker: PlayerId) -> Text {
+  report.still_to_come(@race.still_to_come(@seat_of(asker)))
+}
+
 fn Room.roll_call(self) -> Text {
   "Here now: {@players.map(player => player.name).join(", ")}."
 }
@@ -316,6 +320,7 @@ fn Room.obey(edit self, id: PlayerId, command: Command) {
     :help => @tell(id, commands.help())
     :look => @look(id)
     :exact => @tell(id, picture.exact_positions((@game else fail Refusal.no_race).race.rope))
+    :cards => @tell(id, (@game else fail Refusal.no_race).still_to_come(id))
     :add_bot => @add_bot()
     :dismiss(name) => @dismiss(name)
     :start => @start()
