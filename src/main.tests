@@ -259,6 +259,21 @@ test "asking for the cards every ten seconds doesn't make a turn any longer" wit
   })
 }
 
+test "of three who ask for the cards at once, only the one who discarded sees what went"
+    with scenarios {
+  with_server(() => {
+    begin_race()
+    _ = send("cy", "join cy\n")
+    at_deal = send("cy", "cards\n")
+    _ = send("ann", "discard 1\n")
+    names = ["ann", "bob", "cy"]
+    for name in names { _ = receive(name) }
+    replies = simulate(only: [], () => tasks.map(names, name => send(name, "cards\n")))
+    expect replies.all(reply => reply.starts_with("Still to come:\n") and reply.lines().size == 8)
+    expect replies.map(reply => reply == at_deal) == [false, true, true]
+  })
+}
+
 // Goes on from `begin_race` until ann is away, and it's bob's turn.
 fn miss_two_turns() {
   wait(122s)

@@ -796,3 +796,46 @@ test "a bot's cards are counted too, and each race has a list of its own" {
   room.hear(ann, "start")
   expect room.reply(ann, "cards") == whole_list
 }
+
+type Way = chooses | misses | leaves | is_a_bot
+
+test "however a card is discarded, it stays on everybody else's list" (seed: u8, way: Way) {
+  reseed(seed)
+  var room = Room()
+  room.join(bob, "bob")
+  if way == :is_a_bot { room.hear(bob, "bot") } else { room.join(ann, "ann") }
+  for line in ["start", "back red gold"] { room.hear(bob, line) }
+  room.join(cy, "cy")
+  match way {
+    :chooses | :misses => room.hear(ann, "back red gold")
+    :leaves => room.leave(ann)
+    :is_a_bot => room.pass_time(1)
+  }
+
+  var discards = 0
+  loop {
+    game = copy (room.game else break)
+    :turn(seat) = game.race.phase() else panic("the race has begun")
+    (bobs, cys) = (room.reply(bob, "cards"), room.reply(cy, "cards"))
+    if seat == 0 {
+      room.hear(bob, "discard 1")
+    } else if way == :chooses {
+      room.hear(ann, "discard {game.race.hand(1).size}")
+    } else {
+      _ = tasks.sleep(time_to_move)
+      room.hurry()
+    }
+
+    said = text_for(room.take_messages(), cy)
+    if room.game is none or not said.contains(" discards.") { continue }
+    discards += 1
+    expect room.reply(cy, "cards") == cys
+
+    // Bob's list only ever loses his own discard.
+    lost = game.race.still_to_come(0).size - room.current().race.still_to_come(0).size
+    expect lost == if seat == 0 { 1 } else { 0 }
+    expect (room.reply(bob, "cards") == bobs) == (seat != 0)
+  }
+
+  expect discards > 0
+}

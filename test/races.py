@@ -3,6 +3,7 @@
 
 After every move, the server's positions have to equal those of a plain model that uses Python's
 unlimited fractions, and a move has to be refused as too fine just when the model's result is.
+Before each, `cards` has to give the tally that its player could have kept on paper.
 """
 import asyncio
 import os
@@ -10,10 +11,13 @@ import random
 import re
 import resource
 import subprocess
+from collections import Counter
 from fractions import Fraction
 
 ANTS = ["red", "gold", "green", "blue", "black"]
 PRIZES = [10, 6, 3, 1, 0]
+DECK = Counter(f"walk {ant} {steps}" for ant in ANTS for steps in (7, 7, 9, 9, 9, 11, 11, 13))
+DECK.update({"walk ANY 6": 8, "pin": 8, "stretch": 14, "release": 8})
 PORT = int(os.environ["PORT"])
 ROOM_SIZES = [2, 3, 4, 5] * 140 + [5] * 8  # 2,000 players, which is all that the server takes
 
@@ -83,6 +87,13 @@ def read_positions(text):
     return [sum(map(Fraction, number.split())) for number in numbers]
 
 
+def read_cards(text):
+    rows = re.findall(r"(walk \w+) +(.*)", text)
+    cards = Counter(f"{kind} {steps}" for kind, row in rows for steps in re.findall(r"\d+", row))
+    cards.update({kind: int(count) for count, kind in re.findall(r"(\d+) (pin|stretch|release)", text)})
+    return +cards
+
+
 async def race(number, players):
     rng = random.Random(number)
     await players[0].ask("start")
@@ -91,10 +102,13 @@ async def race(number, players):
         await player.ask(f"back {bet[0]} {bet[1]}")
 
     rope, home, turn, too_fine = Rope({m: m for m in (0, 20, 40, 60)}, dict.fromkeys(ANTS, 4)), [], 0, 0
+    played, discarded = Counter(), {player: Counter() for player in players}
     while len(home) < 3 and turn < 78:
         player = players[turn % len(players)]
         hand = re.findall(r"\d\) (walk \w+ \d+|\w+)", (await player.ask("look")).split("Your cards:")[-1])
         assert read_positions(await player.ask("exact")) == rope.positions()
+        to_come = read_cards(await player.ask("cards"))
+        assert to_come == DECK - played - discarded[player] and not Counter(hand) - to_come
 
         # Favoring the rope's cards makes the fractions grow.
         for card in sorted(hand, key=lambda card: rng.random() + card.startswith("walk") / 2):
@@ -108,9 +122,11 @@ async def race(number, players):
             else:
                 assert reply.startswith(player.name), (line, reply)
                 rope = after
+                played[card] += 1
                 break
         else:
             reply = await player.ask("discard 1")
+            discarded[player][hand[0]] += 1
         home += [ant for ant in ANTS if rope.ground(ant) == 60 and ant not in home]
         turn += 1
 
