@@ -19,6 +19,12 @@ pub type Move =
 
 // Returns all the cards, unshuffled.
 pub fn deck() -> List<Card> {
+  // So a walk's steps show which kind of card paid for it.
+  claim every card in result {
+    (if card is :walk(_, steps) { steps != wild_steps })
+      and if card is :walk_any(steps) { steps == wild_steps }
+  }
+
   var cards = List<Card>()
   for ant in Ant.all {
     for steps in named_steps { cards.push(:walk(ant, steps)) }
@@ -33,6 +39,10 @@ pub fn deck() -> List<Card> {
 
 // Returns the deck, less one card for each of these.
 pub fn all_but(spent: [Card]) -> List<Card> {
+  claim every card: Card {
+    result.count_of(card) == deck().count_of(card) - spent.count_of(card)
+  }
+
   var cards = deck()
   for card in spent {
     cards.remove(cards.find(card) else panic("every card comes from the deck"))
@@ -61,6 +71,17 @@ pub spec fn pays_for(hand: [Card], at: Int, move: Move) -> Bool {
     :pin => move is :pin(_)
     :stretch => move is :stretch(_, _, pull) and pull <= 8
     :release => move is :release(_)
+  }
+}
+
+// Which card a move shows that its player had, unless it's a discard.
+pub spec fn shown_by(move: Move) -> [Card] {
+  match move {
+    :walk(ant, steps) => if steps == wild_steps { [:walk_any(steps)] } else { [:walk(ant, steps)] }
+    :pin(_) => [:pin]
+    :stretch(_, _, _) => [:stretch]
+    :release(_) => [:release]
+    :discard(_) => []
   }
 }
 

@@ -1,11 +1,13 @@
 // What everybody can see of a race, for the proofs in secrecy.stet. Only claims use this.
 part of race
 
-// The two races differ at most in which cards are where, and in which ants have been backed.
+// The two races differ at most in which unplayed cards are where, and in which ants have been
+// backed.
 pub spec fn Race.looks_like(self, other: Race) -> Bool {
   @rope == other.rope
     and @home == other.home
     and @turn == other.turn
+    and @played == other.played
     and @deck.size == other.deck.size
     and @hands.size == other.hands.size
     and every seat in 0..@hands.size {
@@ -13,6 +15,8 @@ pub spec fn Race.looks_like(self, other: Race) -> Bool {
         and (@bets[seat] is none) == (other.bets[seat] is none)
     }
 }
+
+pub spec fn Race.discards_of(self, seat: Int) -> [Card] { @discards[seat] }
 
 pub spec fn Race.turns_left(self) -> Int { @deck.size + @hands.sum(hand => hand.size) }
 
@@ -60,6 +64,7 @@ pub spec fn Race.is_seen_to_follow(self, before: Race, move: Move) -> Bool {
         before.home
       })
     and @bets == before.bets
+    and (if before.has_whole_deck() { @played == before.played + cards.shown_by(move) })
     and @turn == (before.turn + 1) % before.hands.size
     and @deck.size == max(before.deck.size - 1, 0)
     and every seat, hand in @hands {

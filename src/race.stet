@@ -61,11 +61,25 @@ pub fn Race.new(players: PlayerCount, take deck: List<Card>) -> Race {
   claim result.deck == (old deck)[..old deck.size - players * hand_size]
   claim every seat, hand in result.hands { hand == dealt(old deck, seat) }
   claim result.cards_left() == old deck.size
+  claim result.played == [] and every pile in result.discards { pile == [] }
+  claim if is_permutation(old deck, cards.deck()) { result.has_whole_deck() }
 
   var hands = List<List<Card>>()
-  for _ in 0..players { hands.push(deck.split_off(deck.size - hand_size)) }
+  for _ in 0..players {
+    invariant every card: Card {
+      deck.count_of(card) + copies_in(hands, card) == (old deck).count_of(card)
+    }
+
+    proof dealing_keeps_cards(deck)
+    hands.push(deck.split_off(deck.size - hand_size))
+  }
 
   discards = List.filled(players, List<Card>())
+  prove every card: Card { copies_in(discards, card) == 0 }
+  prove if is_permutation(old deck, cards.deck()) {
+    every card: Card { (old deck).count_of(card) == cards.deck().count_of(card) }
+  }
+
   Race { rope: Rope(start_mark), hands, bets: List.filled(players, none), deck, discards }
 }
 
@@ -83,10 +97,41 @@ pub fn Race.bet(self, seat: Int) -> Bet? { @bets[seat] }
 // Every turn uses up a card, so this is the most turns that the race has left.
 pub fn Race.cards_left(self) -> Int { @deck.size + @hands.sum(hand => hand.size) }
 
+spec fn copies_in(piles: [List<Card>], card: Card) -> Int { piles.sum(pile => pile.count_of(card)) }
+
+spec fn Race.copies_to_come(self, card: Card) -> Int {
+  @deck.count_of(card) + copies_in(@hands, card)
+}
+
+// Each of the game's cards is still to come, or has been played or discarded.
+pub spec fn Race.has_whole_deck(self) -> Bool {
+  opaque
+  every card: Card {
+    @copies_to_come(card) + @played.count_of(card) + copies_in(@discards, card)
+      == cards.deck().count_of(card)
+  }
+}
+
 // The cards that may still come, for all that a seat can tell, or a watcher if there's no seat. It
 // keeps the others' discards, since leaving those out would give them away, and in the end their
 // hands too.
 pub fn Race.still_to_come(self, seat: Int?) -> List<Card> {
+  proved require @has_whole_deck()
+
+  // It's just the deck, the hands and the others' discards.
+  claim every card: Card {
+    own = if seat is some(at) { @discards[at].count_of(card) } else { 0 }
+    result.count_of(card) == @copies_to_come(card) + copies_in(@discards, card) - own
+  }
+
+  // It leaves nothing out, so if it has no release, nobody can release a pin.
+  claim every card: Card { result.count_of(card) >= @copies_to_come(card) }
+  claim if not result.has(:release) {
+    not @deck.has(:release) and every hand in @hands { not hand.has(:release) }
+  }
+
+  proof unfold @has_whole_deck()
+  proof piles_hold_their_copies(@hands, :release)
   cards.all_but(if seat is some(own) { @played + @discards[own] } else { @played })
 }
 
@@ -129,6 +174,8 @@ pub fn Race.back(edit self, seat: Int, bet: Bet) {
   claim if succeeds {
     identical(self, Race { ..old self, bets: (old @bets).with_item_at(seat, bet) })
   }
+
+  claim if old @has_whole_deck() { @has_whole_deck() }
 
   if @bets[seat] is not none { fail Foul.already_backed }
   @bets[seat] = bet
@@ -186,6 +233,15 @@ pub fn Race.play(edit self, seat: Int, move: Move) {
   claim if succeeds { @deck == (old @deck)[..max(old @deck.size - 1, 0)] }
   claim if succeeds { @turn == (seat + 1) % @hands.size }
 
+  // No card is lost, and a discard only goes on its own player's pile.
+  claim if old @has_whole_deck() { @has_whole_deck() }
+  claim if succeeds and move is :discard(number) {
+    pile = old @discards[seat] + [old @hands[seat][number - 1]]
+    @discards == (old @discards).with_item_at(seat, pile)
+  } else {
+    @discards == old @discards
+  }
+
   claim @bets == old @bets and (old @home).is_prefix_of(@home)
 
   // A player always has a move, and each move brings the end nearer.
@@ -203,6 +259,7 @@ pub fn Race.play(edit self, seat: Int, move: Move) {
   if @phase() == :backing { fail Foul.still_backing }
   if @phase() != :turn(seat) { fail Foul.not_your_turn }
   at = cards.find_card(@hands[seat], move) else fail Foul.no_card
+  proof moves_show_their_cards(self, seat, at, move)
   @rope = match move {
     :walk(ant, steps) => @rope.walked(ant, steps)
     :pin(mark) => @rope.pinned(mark)
@@ -216,4 +273,5 @@ pub fn Race.play(edit self, seat: Int, move: Move) {
   if move is :discard(_) { @discards[seat].push(spent) } else { @played.push(spent) }
   if @deck.pop() is some(card) { @hands[seat].push(card) }
   @turn = (@turn + 1) % @hands.size
+  proof turns_keep_the_deck(old self, self, seat, at)
 }

@@ -59,6 +59,7 @@ type Racer { id: PlayerId, name: Name }
 // `waiting_since` is the time of the deal, and then of the beginning of each turn.
 type Game { race: Race, racers: List<Racer>, waiting_since: MonotonicTime }
   claim @racers.size == @race.seat_count()
+  claim @race.has_whole_deck()
 
 pub type Room {
   players: List<Player> = [],  // in the order that they joined
@@ -315,6 +316,13 @@ fn Room.obey(edit self, id: PlayerId, command: Command) {
   // Bots come and go at no cost to any person, and never in a race.
   claim if command is :add_bot | :dismiss(_) | :start { keeps_people(old @players, @players) }
   claim if command is :add_bot | :dismiss(_) and old @game is not none { fails }
+
+  // Asking for the cards changes nothing, not even the clock, and only the asker is answered.
+  claim if command == :cards { fails == (old @game is none) }
+  claim if command == :cards and old @game is some(game) and old @is_here(id) {
+    reply = Message { to: id, text: game.still_to_come(id) }
+    identical(self, Room { ..old self, unsent: @unsent }) and @unsent == old @unsent + [reply]
+  }
 
   match command {
     :help => @tell(id, commands.help())

@@ -27,6 +27,14 @@ spec fn has_same_secrets(viewer: PlayerId, a: Room, b: Room) -> Bool {
   }
 }
 
+spec fn has_same_discards(viewer: PlayerId, a: Room, b: Room) -> Bool {
+  if a.game is some(x) and b.game is some(y) {
+    every seat, racer in x.racers {
+      if racer.id == viewer { x.race.discards_of(seat) == y.race.discards_of(seat) }
+    }
+  }
+}
+
 spec fn is_told_the_same(viewer: PlayerId, a: [Message], b: [Message]) -> Bool {
   a.size == b.size and every at in 0..a.size {
     a[at].to == b[at].to and (a[at].to != viewer or a[at].text == b[at].text)
@@ -140,7 +148,7 @@ pub fn asking_keeps_secrets(
   id: PlayerId,
   command: Command,
 ) -> ProofOnly<Bool> fails nothing {
-  proved require start_alike(viewer, a, b), command is not :start | :back(_) | :play(_)
+  proved require start_alike(viewer, a, b), command is not :start | :cards | :back(_) | :play(_)
   claim result by {
     unfold Room.answer
     unfold Room.obey
@@ -149,6 +157,24 @@ pub fn asking_keeps_secrets(
 
   a.answer(id, command)
   b.answer(id, command)
+  proof_only(keeps_secrets(viewer, a, b))
+}
+
+// `cards` shows the viewer what they've discarded, but anybody else's discards may differ.
+pub fn listing_keeps_secrets(
+  edit a: Room,
+  edit b: Room,
+  viewer: PlayerId,
+  id: PlayerId,
+) -> ProofOnly<Bool> fails nothing {
+  proved require start_alike(viewer, a, b), has_same_discards(viewer, a, b)
+  claim result by {
+    unfold Room.answer
+    unfold Room.obey
+  }
+
+  a.answer(id, :cards)
+  b.answer(id, :cards)
   proof_only(keeps_secrets(viewer, a, b))
 }
 
@@ -203,6 +229,10 @@ pub fn moving_keeps_secrets(
   // The search is too long unless it takes each way that the move can go separately.
   spec is_accepted = accepts(a, id, a_move)
   prove is_accepted == accepts(b, id, b_move)
+  proof if a.game is some(game) and game.seat_of(id) is some(seat) {
+    playing_keeps_secrets(a, b, seat, a_move)
+  }
+
   a.answer(id, :play(a_move))
   b.answer(id, :play(b_move))
   prove if not is_accepted { keeps_secrets(viewer, a, b) }

@@ -48,6 +48,19 @@ proof fn passes_keep_secrets(a: Room, b: Room) {
   }
 }
 
+fn after_playing(room: Room, seat: Int, move: Move) -> Room? {
+  var next = copy room
+  next.play(seat, move) catch _ { return none }
+  next
+}
+
+proof fn playing_keeps_secrets(a: Room, b: Room, seat: Int, move: Move) {
+  require look_alike(a, b)
+  claim if after_playing(a, seat, move) is some(x) and after_playing(b, seat, move) is some(y) {
+    stay_alike(a, b, x, y)
+  }
+}
+
 fn after_moving_on(room: Room, now: MonotonicTime) -> Room? {
   var next = copy room
   next.move_on_at(now)
