@@ -70,15 +70,11 @@ pub fn Race.new(players: PlayerCount, take deck: List<Card>) -> Race {
       deck.count_of(card) + copies_in(hands, card) == (old deck).count_of(card)
     }
 
-    proof dealing_keeps_cards(deck)
     hands.push(deck.split_off(deck.size - hand_size))
   }
 
   discards = List.filled(players, List<Card>())
   prove every card: Card { copies_in(discards, card) == 0 }
-  prove if is_permutation(old deck, cards.deck()) {
-    every card: Card { (old deck).count_of(card) == cards.deck().count_of(card) }
-  }
 
   Race { rope: Rope(start_mark), hands, bets: List.filled(players, none), deck, discards }
 }
@@ -130,7 +126,6 @@ pub fn Race.still_to_come(self, seat: Int?) -> List<Card> {
     not @deck.has(:release) and every hand in @hands { not hand.has(:release) }
   }
 
-  proof unfold @has_whole_deck()
   proof piles_hold_their_copies(@hands, :release)
   cards.all_but(if seat is some(own) { @played + @discards[own] } else { @played })
 }

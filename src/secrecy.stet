@@ -236,7 +236,6 @@ pub fn moving_keeps_secrets(
   a.answer(id, :play(a_move))
   b.answer(id, :play(b_move))
   prove if not is_accepted { keeps_secrets(viewer, a, b) }
-  prove if is_accepted { a.game is none or look_alike(a, b) }
   prove if is_accepted and a_move is :discard(_) { keeps_secrets(viewer, a, b) }
   prove if is_accepted and a_move is not :discard(_) { keeps_secrets(viewer, a, b) }
   proof_only(keeps_secrets(viewer, a, b))

@@ -14,14 +14,6 @@ proof fn piles_hold_their_copies(piles: [List<Card>], card: Card) {
   claim every pile in piles { pile.count_of(card) <= copies_in(piles, card) }
 }
 
-proof fn dealing_keeps_cards(deck: [Card]) {
-  require deck.size >= hand_size
-  claim every card: Card {
-    deck[..deck.size - hand_size].count_of(card) + deck[deck.size - hand_size..].count_of(card)
-      == deck.count_of(card)
-  }
-}
-
 proof fn moves_show_their_cards(race: Race, seat: Int, at: Int, move: Move) {
   require 0 <= seat < race.hands.size, cards.pays_for(race.hands[seat], at, move)
   claim if race.has_whole_deck() and move is not :discard(_) {
@@ -31,11 +23,9 @@ proof fn moves_show_their_cards(race: Race, seat: Int, at: Int, move: Move) {
   card = race.hands[seat][at]
   unfold race.has_whole_deck()
   piles_hold_their_copies(race.hands, card)
-  piles_hold_their_copies(race.discards, card)
-  prove race.hands[seat].count_of(card) > 0
-  prove if race.has_whole_deck() { cards.deck().count_of(card) > 0 }
 }
 
+// A turn moves one card from a hand to the played cards or the discards, and one from the deck.
 proof fn turns_keep_the_deck(before: Race, after: Race, seat: Int, at: Int) {
   require 0 <= seat < before.hands.size, 0 <= at < before.hands[seat].size
   require after.deck == before.deck[..max(before.deck.size - 1, 0)]
@@ -52,28 +42,15 @@ proof fn turns_keep_the_deck(before: Race, after: Race, seat: Int, at: Int) {
 
   spent = before.hands[seat][at]
   drawn = before.deck[after.deck.size..]
-  prove before.deck == after.deck + drawn
-  prove every card: Card {
-    before.deck.count_of(card) == after.deck.count_of(card) + drawn.count_of(card)
-  }
-
   prove every card: Card {
     after.hands[seat].count_of(card)
       == before.hands[seat].count_of(card) - Int(card == spent) + drawn.count_of(card)
   }
 
   prove every card: Card {
-    copies_in(after.hands, card)
-      == copies_in(before.hands, card) - Int(card == spent) + drawn.count_of(card)
-  }
-
-  prove every card: Card {
     after.played.count_of(card) + copies_in(after.discards, card)
       == before.played.count_of(card) + copies_in(before.discards, card) + Int(card == spent)
   }
-
-  unfold before.has_whole_deck()
-  unfold after.has_whole_deck()
 }
 
 pub proof fn lookalikes_agree(a: Race, b: Race) {
