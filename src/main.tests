@@ -292,14 +292,22 @@ test "a player who misses two turns isn't waited for until they type again" with
   })
 }
 
-// Deals a race while bob is away, and returns the time of the deal.
-fn deal_while_bob_is_away() -> MonotonicTime {
+// Leaves two players between races. Bob is away, and ann has no misses.
+fn race_until_bob_is_away() {
   _ = send("ann", "join ann\n")
   _ = send("bob", "join bob\nstart\n")
-  wait(7m)
-  expect receive("bob").ends_with("Type start to race again.\n")
-  _ = receive("ann")
+  _ = send("ann", "back red gold\n")
+  for turns in [1, 38] {
+    wait(122s)
+    _ = send("ann", "discard 1\n".repeat(turns))
+  }
 
+  expect receive("bob").ends_with("Type start to race again.\n")
+}
+
+// Deals a race while bob is away, and returns the time of the deal.
+fn deal_while_bob_is_away() -> MonotonicTime {
+  race_until_bob_is_away()
   dealt_at = Clock.monotonic()
   expect send("ann", "start\n").starts_with("A new race! Turns go bob, ann.\n")
   _ = receive("bob")
@@ -331,22 +339,140 @@ test "the other racers keep their two minutes to back" with scenarios {
   })
 }
 
-test "a racer who comes back in those ten seconds has two minutes from the deal" with scenarios {
+// Expects ann to hear nothing until `time`, and within a second of it that bob has run out of time.
+fn expect_bob_to_run_out_at(time: MonotonicTime) -> Text {
+  wait_until(time - 20ms)
+  expect write_bytes("ann", "", 10ms).bytes().is_empty()
+  heard = write_bytes("ann", "", 1020ms).bytes().utf8_lossy()
+  expect heard.starts_with("bob has run out of time.\n")
+  heard
+}
+
+// Has ann discard, and returns the time at which bob's turn began.
+fn hand_over_to_bob() -> MonotonicTime {
+  began = Clock.monotonic()
+  expect send("ann", "discard 1\n").ends_with("ann discards.\nWaiting for bob to play.\n")
+  began
+}
+
+const now_away = """
+  Your turns will be passed until you type something.
+  Then you'll have just 30 seconds, until you next back or move.
+
+  """
+
+test "a racer who comes back in those ten seconds has 30 from the deal" with scenarios {
   with_server(() => {
     dealt_at = deal_while_bob_is_away()
-    _ = send("ann", "back red gold\n")
     wait_until(dealt_at + 5s)
-    _ = send("bob", each("look\n", "\n", "dance\n"))
+    _ = send("bob", each("cards\n", "look\n", "\n", "dance\n"))
+    expect expect_bob_to_run_out_at(dealt_at + 30s) == bob_is_backed
+    expect receive("bob").contains(now_away)
     wait_until(dealt_at + 110s)
-    if each(true, false) {
-      expect send("bob", "back red gold\n").starts_with("bob has backed two ants.\n")
-      return
+    expect send("ann", "back red gold\n").starts_with("ann has backed two ants.\n")
+  })
+}
+
+test "a racer who comes back and backs in time has two minutes for their first turn"
+    with scenarios {
+  with_server(() => {
+    dealt_at = deal_while_bob_is_away()
+    wait_until(dealt_at + 5s)
+    _ = send("bob", "cards\n")
+    wait_until(dealt_at + 28s)
+    expect send("bob", "back red gold\n") == "bob has backed two ants.\n"
+    wait_until(dealt_at + 110s)
+    expect send("ann", "back red gold\n").ends_with("Waiting for bob to play.\n")
+    _ = expect_bob_to_run_out_at(dealt_at + 110s + 2m)
+  })
+}
+
+test "a racer who comes back by starting a race has 30 seconds to back" with scenarios {
+  with_server(() => {
+    race_until_bob_is_away()
+    dealt_at = Clock.monotonic()
+    expect send("bob", "start\n").starts_with("A new race!")
+    _ = receive("ann")
+    expect expect_bob_to_run_out_at(dealt_at + 30s) == bob_is_backed
+    wait_until(dealt_at + 110s)
+    expect send("ann", "back red gold\n").starts_with("ann has backed two ants.\n")
+  })
+}
+
+// Bob only sends blank lines, 100 seconds apart, until he's away and it's ann's second turn.
+// Returns the time of the deal.
+fn stall_until_bob_is_away() -> MonotonicTime {
+  _ = send("ann", "join ann\n")
+  _ = send("bob", "join bob\n")
+  dealt_at = Clock.monotonic()
+  _ = send("ann", "start\nback red gold\n")
+  wait_until(dealt_at + 100s)
+  _ = send("bob", "\n")
+  _ = expect_bob_to_run_out_at(dealt_at + 2m)
+
+  began = hand_over_to_bob()
+  wait_until(dealt_at + 200s)
+  expect not send("bob", "\n").contains("will be passed")
+  _ = expect_bob_to_run_out_at(began + 2m)
+  expect receive("bob").starts_with("bob has run out of time.\n{now_away}bob discards.\n")
+  dealt_at
+}
+
+const both_are_paid = "and wins 8.\nSugar so far: ann 8, bob 8. Type start to race again.\n"
+
+test "a racer who only sends blank lines is away after two misses, and is paid" with scenarios {
+  with_server(() => {
+    dealt_at = stall_until_bob_is_away()
+    for _ in 0..38 {
+      expect send("ann", "discard 1\n").contains("ann discards.\nbob discards.\n")
     }
 
-    wait_until(dealt_at + 118s)
-    expect receive("ann") == ""
-    wait_until(dealt_at + 121.5s)
-    expect receive("ann").starts_with(bob_is_backed)
+    expect Clock.monotonic() < dealt_at + 300s  // when he'd send his next
+    expect receive("bob").ends_with(both_are_paid)
+  })
+}
+
+test "a racer who comes back after every miss has 30 seconds a turn, and is paid" with scenarios {
+  with_server(() => {
+    dealt_at = stall_until_bob_is_away()
+    for _ in 0..38 {
+      _ = send("bob", "\n")
+      _ = expect_bob_to_run_out_at(hand_over_to_bob() + 30s)
+    }
+
+    expect Clock.monotonic() < dealt_at + 25m
+    expect receive("bob").ends_with(both_are_paid)
+  })
+}
+
+// Bob comes back during ann's turn, and is refused a move in his own. Returns when that began.
+fn come_back_and_be_refused() -> MonotonicTime {
+  _ = stall_until_bob_is_away()
+  _ = send("bob", "look\n")
+  began = hand_over_to_bob()
+  wait_until(began + 10s)
+  expect send("bob", "pin 0\n").contains("Your turn.\n! ")
+  began
+}
+
+test "a racer who comes back and moves has two minutes again, and no misses" with scenarios {
+  with_server(() => {
+    wait_until(come_back_and_be_refused() + 25s)
+    expect send("bob", "discard 1\n").starts_with("bob discards.\n")
+    wait_until(hand_over_to_bob() + 110s)
+    expect send("bob", "discard 1\n").contains("Your turn.\nbob discards.\n")
+
+    _ = expect_bob_to_run_out_at(hand_over_to_bob() + 2m)
+    expect not receive("bob").contains("will be passed")
+    _ = expect_bob_to_run_out_at(hand_over_to_bob() + 2m)
+  })
+}
+
+test "a racer who comes back and is only refused is away again in 30 seconds" with scenarios {
+  with_server(() => {
+    _ = expect_bob_to_run_out_at(come_back_and_be_refused() + 30s)
+    expect receive("bob").starts_with("bob has run out of time.\n{now_away}")
+    expect send("ann", "discard 1\n").starts_with("ann discards.\nbob discards.\n")
   })
 }
 
