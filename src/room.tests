@@ -468,6 +468,86 @@ test "whoever is away, and whenever they type, each racer gets just their own ti
   }
 }
 
+table Line | text: Str {
+  blank    | ""
+  nonsense | "dance"
+  look     | "look"
+  cards    | "cards"
+  bad_move | "pin 0"
+  start    | "start"
+  bet      | "back red gold"
+  discard  | "discard 1"
+}
+
+// A racer's time, as it could be worked out from what's typed and announced.
+data Standing { misses: Int = 0, has_typed: Bool = false }
+
+fn Standing.allowed(self) -> Duration {
+  if @misses < 2 { 2m } else if @has_typed { 30s } else { 10s }
+}
+
+type Pause = Int where 1 <= it <= 300
+
+// Each racer types their lines over and over, and pauses before each.
+fn lines_at(routine: [(Pause, Line)], second: Int) -> List<Line> {
+  var lines = List<Line>(), elapsed = 0
+  whole = routine.sum(step => Int(step.0))
+  for (pause, line) in routine {
+    elapsed += pause
+    if second % whole == elapsed % whole { lines.push(line) }
+  }
+
+  lines
+}
+
+test "whatever racers type, only their own bet or move clears their misses" (
+  routines: [[(Pause, Line); 3]; 2],
+) {
+  var room = room_for_two(), standings = [Standing {}; 2], since = Clock.monotonic()
+  ids = [ann, bob]
+  for second in 1..=1_200 {
+    if room.game is none {
+      // Somebody else deals, so that a racer may be away at the deal.
+      room.start()
+      since = Clock.monotonic()
+    }
+
+    _ = tasks.sleep(1s)
+    now = Clock.monotonic()
+    for at, id in ids {
+      for line in lines_at(routines[at], second) {
+        reply = room.reply(id, line.text)
+        standings[at].has_typed = true
+        if line is :bet | :discard and not reply.starts_with("! ") { standings[at].misses = 0 }
+        if reply.contains("A new race!") or (line is :bet | :discard and begins_turn(reply)) {
+          since = now
+        }
+      }
+    }
+
+    _ = room.take_messages()
+    room.hurry()
+    said = text_for(room.take_messages(), ann)
+    for at, name in ["ann", "bob"] {
+      if not said.contains("{name} has run out of time.") { continue }
+      expect now - since >= standings[at].allowed()
+      standings[at] = Standing { misses: standings[at].misses + 1 }
+    }
+
+    if begins_turn(said) { since = now }
+    game = room.game else continue
+    for seat in game.race.awaited_seats() {
+      standing = standings[game.racers[seat].id.number - 1]
+
+      // Nobody waits over 30 seconds for a racer who has missed twice in a row.
+      expect standing.misses < 2 or now - since < 30s
+      expect now - since < standing.allowed()
+    }
+  }
+}
+
+fn begins_turn(said: Str) -> Bool { said.ends_with("Your turn.") or said.ends_with(" to play.") }
+
 // One version of ann's secrets. `seed` decides her bet if a stand-in makes it.
 data Secrets { card: cards.Card, bet: Text, seed: Int }
 
