@@ -2,7 +2,6 @@
 
 ## Open questions about the spec
 - **Should `cards` give away what others have discarded?** The ticket asks for just the cards in the deck and the hands. But discards are secret, and that list would name each one as it went. With two players and an empty deck, it would also give each the other's whole hand. Rule 4 outranks the ticket, so a card that somebody else discarded stays on my list, and "no release is left" can be trusted but "1 release" may be one too many. An exact list would need discards to be made face up.
-- **Should `cards` bring back a racer who's away?** The ticket says that asking gains no time, and it never restarts a clock. But any line, even a blank one, shows that its player is there, which clears their misses and gives them the usual two minutes to back. `cards` does too.
 
 ## Rules that must always hold
 1. Stretching or releasing never changes the ants' order, or the bit of rubber that each stands on.
@@ -18,6 +17,7 @@
 11. Nothing that anybody does with bots costs me my seat or my sugar.
 12. `cards` never leaves out a card that's still to come. If it says that no release is left, nobody can release a pin.
 13. Asking for `cards` costs me no card or turn, and gains me no time that a blank line wouldn't.
+14. Once a racer has missed twice in a row, nothing that they type makes me wait over 31 seconds for one bet or turn of theirs, until they've backed or moved.
 
 ## Other rules
 - A race starts with the ants at 4 cm and pins at 20 and 40. Ants may share a spot, and walk past pins and each other.
@@ -28,8 +28,9 @@
 - A move is too fine if it leads to any position whose lowest denominator is over 10^15.
 - A refused move costs neither the card nor the turn, and only its player hears of it. Every refusal begins with `!`.
 - Ants that aren't home at the end are placed by where they stand, and those at the same spot are in a dead heat. They share the better place, and split the prizes for the places that they fill equally, each share rounded down. Each backer of an ant gets its whole share.
-- A player has two minutes to back or to move. After that, two ants are backed at random, or their first card is discarded. After two misses in a row, their turns are passed at once until they type a line, even a blank or refused one.
-- A racer who's away like that at a deal has 10 seconds to back. If they type a line in that time, they have the usual two minutes from the deal, as the other racers do. Racers' clocks are checked once a second, so each may get up to a second more.
+- A player has two minutes to back or to move. After that, two ants are backed at random, or their first card is discarded. Only their own accepted bet or move, which may be a discard, clears their misses. Other lines and new races don't.
+- After two misses in a row they're away, and their turns are passed at once until they type a line, even a blank or refused one, or `cards`. They then have 30 seconds, counted from the deal or the beginning of their turn, until they next back or move. Another miss makes them away again.
+- A racer who's away at a deal and types nothing has 10 seconds to back. Racers' clocks are checked once a second, so each may get up to a second more.
 - A player who leaves or is disconnected can't return to that race, and isn't paid. Their turns are discards, their name stays taken until it ends, and the results show their bet with "but left and wins nothing". One who's only away is paid.
 - A room holds five people, whatever bots it has, and the default one is `main`. Anybody who knows its name can join. Someone who joins during a race watches it, and plays in the next.
 - A room takes at most 10 joins in any 10 seconds, counting strangers' and bots'. Another is refused as busy, unless the room is full or the name is taken, and its connection stays open. Refused joins don't count, and a room that empties forgets its count. So a flood can keep a friend out for as long as it lasts, and the only remedy is a room name that strangers don't know.

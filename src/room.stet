@@ -13,6 +13,7 @@ import ./rope { Ant, Snag }
 part secrecy, proofs/secrecy
 
 const time_to_move = 2m
+const time_after_coming_back = 30s  // until they next back or move
 const time_to_back_if_away = 10s
 const misses_until_away = 2  // in a row. After that, the race stops waiting for that player.
 
@@ -49,7 +50,8 @@ type Player {
   id: PlayerId,
   name: Name,
   sugar: Int = 0,
-  misses: Int = 0,
+  misses: Int = 0,               // since they last backed or moved for themselves
+  is_away: Bool = false,         // until they type a line
   has_gone_first: Bool = false,  // since the first turn last came back to the start of the list
 }
 
@@ -90,7 +92,7 @@ pub fn Room.take_messages(edit self) -> List<Message> { replace(edit @unsent, []
 fn Room.is_here(self, id: PlayerId) -> Bool { @players.any(player => player.id == id) }
 
 fn Room.is_playing(self, id: PlayerId) -> Bool {
-  @players.any(player => player.id == id and player.misses < misses_until_away)
+  @players.any(player => player.id == id and not player.is_away)
 }
 
 fn Room.tell(edit self, id: PlayerId, text: Str) {
@@ -193,7 +195,9 @@ pub fn Room.leave(edit self, id: PlayerId) {
 // A racer who's away is only ever waited for to back, since their turns are passed at once.
 fn Room.time_allowed(self, seat: Int) -> Duration {
   id = @current().racers[seat].id
-  if id.is_bot { bot_pause } else if @is_playing(id) { time_to_move } else { time_to_back_if_away }
+  if id.is_bot { return bot_pause }
+  if not @is_playing(id) { return time_to_back_if_away }
+  if @player(id).misses < misses_until_away { time_to_move } else { time_after_coming_back }
 }
 
 pub fn Room.is_overdue(self) -> Bool {
@@ -249,8 +253,10 @@ fn Room.time_out(edit self) {
   Racer { id, name } = copy @current().racers[seat]
   @player(id).misses += 1
   @tell_everyone("{name} has run out of time.")
-  if not @is_playing(id) {
+  if @player(id).misses >= misses_until_away {
+    @player(id).is_away = true
     @tell(id, "Your turns will be passed until you type something.")
+    @tell(id, "Then you'll have just 30 seconds, until you next back or move.")
   }
 
   @stand_in(seat)
@@ -276,7 +282,7 @@ pub fn Room.hear(edit self, id: PlayerId, line: Str) {
     Room.answer called
   }
 
-  @player(id).misses = 0
+  @player(id).is_away = false
   if line.is_blank() { return }
   command = commands.parse(line) else return @tell(id, "! {commands.usage(line)}")
   @answer(id, command)
@@ -334,10 +340,12 @@ fn Room.obey(edit self, id: PlayerId, command: Command) {
     :start => @start()
     :back(bet) => {
       @back(@seat_of(id), bet)
+      @player(id).misses = 0
       @move_on()
     }
     :play(move) => {
       @play(@seat_of(id), move)
+      @player(id).misses = 0
       @move_on()
     }
   }

@@ -428,7 +428,10 @@ test "whatever players do, only a turn's beginning gives anybody more time" (
     is_new_turn =
       game.race.phase() != before.race.phase() or game.race.cards_left() < before.race.cards_left()
     expect game.waiting_since == if is_new_turn { Clock.monotonic() } else { before.waiting_since }
-    expect game.race.awaited_seats().all(seat => room.time_allowed(seat) == 2m)
+    for seat in game.race.awaited_seats() {
+      misses = room.player(game.racers[seat].id).misses
+      expect room.time_allowed(seat) == if misses < 2 { 2m } else { 30s }
+    }
   }
 }
 
@@ -439,7 +442,8 @@ data Habit { is_away: Bool, types_at: Second?, backs_at: Second? }
 
 fn Habit.backed_at(self) -> Int {
   first_line_at = min(@types_at else 125, @backs_at else 125)
-  min(@backs_at else 125, if @is_away and first_line_at > 10 { 10 } else { 120 })
+  allowed = if not @is_away { 120 } else if first_line_at > 10 { 10 } else { 30 }
+  min(@backs_at else 125, allowed)
 }
 
 test "whoever is away, and whenever they type, each racer gets just their own time to back" (
@@ -450,7 +454,9 @@ test "whoever is away, and whenever they type, each racer gets just their own ti
   ids = [ann, bob, cy]
   room.hear(ann, "start")
   for seat, id in ids {
-    if habits[seat].is_away { room.player(id).misses = misses_until_away }
+    if not habits[seat].is_away { continue }
+    room.player(id).misses = misses_until_away
+    room.player(id).is_away = true
   }
 
   for second in 1..=125 {

@@ -255,10 +255,11 @@ spec fn accepts(room: Room, id: PlayerId, move: Move) -> Bool {
   room.game is some(game) and game.seat_of(id) is some(seat) and game.race.accepts(seat, move)
 }
 
-// Nothing has changed, except that the sender's misses are cleared and `replies` have been added.
+// Nothing has changed, except that the sender isn't away and `replies` have been added.
 spec fn has_only_heard(room: Room, before: Room, sender: PlayerId, replies: [Message]) -> Bool {
   before.players.find_where(player => player.id == sender) is some(at)
-    and room.players == before.players.with_item_at(at, Player { ..before.players[at], misses: 0 })
+    and room.players
+      == before.players.with_item_at(at, Player { ..before.players[at], is_away: false })
     and identical(room.game, before.game)
     and identical(room.joins, before.joins)
     and room.unsent == before.unsent + replies
