@@ -521,6 +521,37 @@ test "a silent racer has 30 minutes from when they last typed, even in a race" w
   })
 }
 
+// Ann waits in silence for 29½ minutes, and then bob deals. Returns the time at which she joined.
+fn deal_after_a_long_wait() -> MonotonicTime {
+  joined_at = Clock.monotonic()
+  _ = send("ann", "join ann\n")
+  wait_until(joined_at + 29m + 30s)
+  expect send("bob", "join bob\nstart\n").contains("A new race!")
+  joined_at
+}
+
+test "a player who has waited long for a deal can still back" with scenarios {
+  with_server(() => {
+    wait_until(deal_after_a_long_wait() + 31m)
+    expect send("ann", "back red gold\n").ends_with("ann has backed two ants.\n")
+  })
+}
+
+test "deals don't keep the seat of a player who's away" with scenarios {
+  with_server(() => {
+    joined_at = deal_after_a_long_wait()
+    var heard = ""
+    while Clock.monotonic() < joined_at + 59m {
+      _ = send("bob", "{"discard 1\n".repeat(39)}start\nback red gold\n")
+      heard.add(receive("ann"))
+      wait(15s)
+    }
+
+    expect heard.count("A new race!") > 50 and not heard.contains("silent")
+    expect_dropped_at("ann", joined_at + 59m + 30s)
+  })
+}
+
 // Goes on from `begin_race`, with this long for each of these turns.
 fn discard_slowly(first_turn: Int, end_turn: Int, pause: Duration) {
   for turn in first_turn..end_turn {
