@@ -607,6 +607,55 @@ test "whatever a watcher types and when, they have 30 minutes from that or the r
   })
 }
 
+type Past = is_new | has_raced | is_away | has_come_back
+type SilentSeconds = Int where 300 <= it <= 1_790
+
+test "whenever a deal comes, a silent racer has 30 minutes from it, unless they're away" (
+  past: Past,
+  has_half_a_line: Bool,
+  silence: SilentSeconds,
+) with scenarios {
+  with_server(() => {
+    var typed_at = Clock.monotonic()
+    match past {
+      :is_new => for name in ["ann", "bob"] { _ = send(name, "join {name}\n") }
+      :has_raced => {
+        begin_race()
+        _ = discard_to_the_end()
+      }
+      :is_away | :has_come_back => race_until_bob_is_away()
+    }
+
+    var last_words = ""
+    if past != :is_away { last_words.add("look\n") }
+    if has_half_a_line { last_words.add("loo") }
+    if last_words != "" {
+      typed_at = Clock.monotonic()
+      _ = send("bob", last_words)
+    }
+
+    _ = send("ann", "\n")
+    wait_until(typed_at + 1s * silence)
+    dealt_at = Clock.monotonic()
+    expect send("ann", "start\n").contains("A new race!")
+    expect_dropped_at("bob", (if past == :is_away { typed_at } else { dealt_at }) + 30m)
+  })
+}
+
+test "a player whose 30 minutes end just at a deal is either left out of it or kept"
+    with scenarios {
+  with_server(() => {
+    joined_at = Clock.monotonic()
+    _ = send("ann", "join ann\n")
+    wait(1m)
+    _ = send("bob", "join bob\n")
+    wait_until(joined_at + 30m + 1ms * each(-3..=3))
+    is_dealt_in = simulate(only: [], () => send("bob", "start\n")).contains("A new race!")
+    wait(1m)
+    expect write_bytes("ann", "", 1s).is_closed() == not is_dealt_in
+  })
+}
+
 test "a seated player keeps their seat after a long line or bad bytes" with scenarios {
   with_server(() => {
     begin_race()
