@@ -18,6 +18,7 @@
 12. `cards` never leaves out a card that's still to come. If it says that no release is left, nobody can release a pin.
 13. Asking for `cards` costs me no card or turn, and gains me no time that a blank line wouldn't.
 14. Once a racer has missed twice in a row, nothing that they type makes me wait over 31 seconds for one bet or turn of theirs, until they've backed or moved.
+15. Unless I'm away when I'm dealt in, I'm never dropped for silence within 30 minutes of that deal.
 
 ## Other rules
 - A race starts with the ants at 4 cm and pins at 20 and 40. Ants may share a spot, and walk past pins and each other.
@@ -38,7 +39,7 @@
 - Names of players and rooms are 1 to 12 ASCII letters or digits. All input is read as lower case.
 - Until a client has joined, any line but a blank one or a well-formed `join` closes the connection. After that, a bad line or one over 256 bytes is only refused.
 - The server takes 2,000 connections. It drops one that's silent for 30 minutes, reads nothing that it's sent for a minute, or falls 64 KB behind.
-- Nobody is dropped for silence while they watch a race, and their 30 minutes begin again when it ends.
+- Nobody is dropped for silence while they watch a race, and their 30 minutes begin again when it ends. A deal begins them again for each racer who isn't away at it. It doesn't for one who is, so an abandoned seat is still freed.
 - `bot` adds a bot with no sugar, under the first free name of bot1 to bot4, and `dismiss` forgets its sugar. A person who asks for one of those names is told that it's taken, even by a room that's full.
 - Their refusals come in this order: `dismiss` names no bot that's here; a race is on; `bot` finds five or more players, counting bots; the room is busy.
 - If `start` finds more than five players, bots leave before the deal, highest number first, until five remain.

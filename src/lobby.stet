@@ -38,6 +38,10 @@ pub fn Lobby.is_watching(self, ticket: Ticket) -> Bool {
   @rooms.at(ticket.room).is_watching(ticket.player)
 }
 
+pub fn Lobby.deals_attended(self, ticket: Ticket) -> Int {
+  @rooms.at(ticket.room).deals_attended(ticket.player)
+}
+
 pub fn Lobby.take_outbox(edit self, player: PlayerId) -> Outbox {
   replace(edit @outboxes.at_to_edit(player), Outbox {})
 }

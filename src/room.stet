@@ -52,6 +52,7 @@ type Player {
   sugar: Int = 0,
   misses: Int = 0,               // since they last backed or moved for themselves
   is_away: Bool = false,         // until they type a line
+  deals_attended: Int = 0,       // those at which they weren't away
   has_gone_first: Bool = false,  // since the first turn last came back to the start of the list
 }
 
@@ -85,6 +86,8 @@ pub fn Room.is_empty(self) -> Bool { @people().is_empty() }
 pub fn Room.is_watching(self, id: PlayerId) -> Bool {
   @game is some(game) and game.seat_of(id) is none
 }
+
+pub fn Room.deals_attended(self, id: PlayerId) -> Int { @player(id).deals_attended }
 
 // Returns what the players have been told since the last call, in order.
 pub fn Room.take_messages(edit self) -> List<Message> { replace(edit @unsent, []) }
@@ -392,7 +395,15 @@ fn Room.deal(edit self) {
 
   // The first turn moves one player along with each race, whoever has come or gone.
   first = @players.find_where(player => not player.has_gone_first) else 0
-  @players = List.filled_by(count, at => Player { ..@players[at], has_gone_first: at <= first })
+  @players = List.filled_by(count, at => {
+    player = @players[at]
+    Player {
+      ..player,
+      deals_attended: player.deals_attended + if player.is_away { 0 } else { 1 },
+      has_gone_first: at <= first,
+    }
+  })
+
   racers = List.filled_by(count, seat => {
     player = @players[(first + seat) % count]
     Racer { id: player.id, name: player.name }

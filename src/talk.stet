@@ -35,19 +35,27 @@ pub fn handle_connection(edit connection: listener.Connection) {
   player = seated.ticket.player
   var is_line_refused = false  // The line that's arriving has been found to be too long.
   var spared_until = MonotonicTime.distant_past()  // Silence can't end the connection before then.
+  var deals_seen = 0
   loop {
-    (outbox, is_watching) = shared_state.change(
+    (outbox, is_watching, deals) = shared_state.change(
       Shared,
-      (state, _) => (state.take_outbox(player), state.is_watching(seated.ticket)),
+      (state, _) => (
+        state.take_outbox(player),
+        state.is_watching(seated.ticket),
+        state.deals_attended(seated.ticket),
+      ),
     )
 
-    // A watcher's time begins again when the results bring them around this loop.
-    spared_until = if is_watching {
-      MonotonicTime.distant_future()
+    // A racer's time begins again when a deal brings them around this loop, unless they're away,
+    // and a watcher's when the results do.
+    if is_watching {
+      spared_until = MonotonicTime.distant_future()
     } else {
-      min(spared_until, Clock.monotonic() + options.idle_timeout)
+      afresh = Clock.monotonic() + options.idle_timeout
+      spared_until = if deals > deals_seen { afresh } else { min(spared_until, afresh) }
     }
 
+    deals_seen = deals
     connection.send(outbox.text)
     if outbox.is_last { return }
 
