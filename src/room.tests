@@ -136,13 +136,26 @@ test "someone who comes late watches, and races next time" {
   expect room.reply(cy, "start").starts_with("A new race! Turns go bob, cy, ann.")
 }
 
-// Runs a race in which everybody discards, and returns the order of its turns.
-fn Room.race_through(edit self) -> List<PlayerId> {
-  @hear(@players[0].id, "start")
-  order = @current().racers.map(racer => racer.id)
-  for id in order { @hear(id, "back red gold") }
-  for turn in 0..78 { @hear(order[turn % order.size], "discard 1") }
+// Deals a race, and returns the order of its turns.
+fn Room.begin_race(edit self) -> List<PlayerId> {
+  @hear(@people()[0].id, "start")
+  @current().racers.map(racer => racer.id)
+}
+
+// Has everybody discard until the race is over.
+fn Room.finish_race(edit self) {
+  while @game is some(game) {
+    seat = game.race.awaited_seats()[0]
+    line = if game.race.bet(seat) is none { "back red gold" } else { "discard 1" }
+    @hear(game.racers[seat].id, line)
+  }
+
   _ = @take_messages()
+}
+
+fn Room.race_through(edit self) -> List<PlayerId> {
+  order = @begin_race()
+  @finish_race()
   order
 }
 
@@ -159,6 +172,39 @@ test "the first turn still moves along when somebody has left" {
   for first in [ann, bob] { expect room.race_through()[0] == first }
   room.leave(ann)
   expect room.race_through() == [cy, bob]
+}
+
+type Rejoiner = quits_afterward | quits_in_the_race | is_a_bot
+
+test "somebody who joins afresh for each race doesn't take the first turn" {
+  rejoiner = each(Rejoiner.all)
+  var room = room_for_two()
+  for first in [ann, bob] { expect room.race_through()[0] == first }
+  for round in 0..4 {
+    id = if rejoiner == :is_a_bot { bot1 } else { PlayerId { number: 3 + round } }
+    if id.is_bot { room.hear(ann, "bot") } else { room.join(id, "cy") }
+    expect room.begin_race() == if round % 2 == 0 { [ann, bob, id] } else { [bob, id, ann] }
+    if rejoiner == :quits_in_the_race { room.leave(id) }
+    room.finish_race()
+    if rejoiner == :quits_afterward { room.leave(id) }
+    if rejoiner == :is_a_bot { room.hear(ann, "dismiss bot1") }
+  }
+}
+
+test "somebody who joins in a race has waited less than the racer who went first in it" {
+  var room = room_for_two()
+  expect room.begin_race() == [ann, bob]
+  room.join(cy, "cy")
+  room.finish_race()
+  for order in [[bob, cy, ann], [ann, bob, cy], [cy, ann, bob], [bob, cy, ann]] {
+    expect room.race_through() == order
+  }
+}
+
+test "players who all join before the first race go first in that order" {
+  var room = room_for_two()
+  room.join(cy, "cy")
+  for first in [ann, bob, cy, ann] { expect room.race_through()[0] == first }
 }
 
 type Visit = arrive | depart(u8) | race
