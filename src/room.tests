@@ -207,34 +207,71 @@ test "players who all join before the first race go first in that order" {
   for first in [ann, bob, cy, ann] { expect room.race_through()[0] == first }
 }
 
-type Visit = arrive | depart(u8) | race
+type Visit = arrive | depart(u8) | add_bot | dismiss(u8) | race
 
-test "whoever comes and goes, the first turn passes to the next player who's still here" (
+// A race stays on until the next, or until a bot is added or dismissed. Says whether it dealt one.
+fn Room.visit(edit self, visit: Visit, newcomer: PlayerId) -> Bool {
+  _ = tasks.sleep(2s)  // so that the room is never too busy
+  if visit is :arrive {
+    @join(newcomer, Name("p{newcomer.number}")) catch :room_full {}
+    return false
+  }
+
+  people = @people()
+  host = people.first() else return false
+  if visit is :depart(choice) {
+    @leave(people[Int(choice) % people.size].id)
+    if @is_empty() { self = Room() }
+    return false
+  }
+
+  @finish_race()
+  @hear(host.id, match visit {
+    :add_bot => "bot"
+    :dismiss(choice) => "dismiss bot{choice % 4 + 1}"
+    else => "start"
+  })
+
+  @game is not none
+}
+
+test "whoever comes and goes, the first turn goes to whoever has waited longest for it" (
   visits: List<Visit>,
 ) {
-  var room = room_for_two(), arrivals: List<PlayerId> = [ann, bob], last_first: PlayerId? = none
-  for visit in visits {
-    match visit {
-      :arrive => {
-        id = PlayerId { number: arrivals.size + 1 }
-        arrivals.push(id)
-        _ = tasks.sleep(2s)  // so that the room is never too busy
-        room.join(id, Name("p{id.number}")) catch :room_full {}
-      }
-      :depart(choice) if not room.is_empty() => {
-        room.leave(room.players[Int(choice) % room.players.size].id)
-      }
-      :race if room.players.size >= 2 => {
-        // Everybody who has ever come sits in a circle, and turns skip the empty chairs.
-        next_chair = last_first?.number else 0
-        circle = arrivals[next_chair..] + arrivals[..next_chair]
-        order = room.race_through()
-        expect order[0] != last_first
-        expect order == circle.filter(id => room.is_here(id))
-        last_first = order[0]
-      }
-      else => {}
+  var room = room_for_two()
+  var arrivals: List<PlayerId> = [ann, bob], queue: List<PlayerId> = [ann, bob]
+  for at, visit in visits {
+    is_dealt = room.visit(visit, PlayerId { number: 3 + at })
+    arrivals.retain(id => room.is_here(id))
+    queue.retain(id => room.is_here(id))
+    for player in room.players {
+      arrivals.push_unique(player.id)
+      queue.push_unique(player.id)
     }
+
+    if not is_dealt { continue }
+
+    // The head of the queue goes first and then to the back, and turns go in the order of joining.
+    first = queue.remove(0)
+    queue.push(first)
+    from = arrivals.find(first) else panic("they're here")
+    expect room.current().racers.map(racer => racer.id) == arrivals[from..] + arrivals[..from]
+  }
+}
+
+test "whatever others do over and over, a player who stays goes first in any five races" (
+  opening: [Visit; 4],
+  routine: [Visit; 4],
+) {
+  var room = room_for_two(), races_since_first = Map<PlayerId, Int>(), visits = opening.list()
+  for _ in 0..8 { visits.extend(routine.list() + [Visit.race]) }
+  for at, visit in visits {
+    is_dealt = room.visit(visit, PlayerId { number: 3 + at })
+    races_since_first.retain((id, _) => room.is_here(id))
+    if not is_dealt { continue }
+    for player in room.players { races_since_first.increment(player.id) }
+    races_since_first[room.current().racers[0].id] = 0
+    expect races_since_first.all((_, races) => races < 5)
   }
 }
 
