@@ -19,6 +19,7 @@
 13. Asking for `cards` costs me no card or turn, and gains me no time that a blank line wouldn't.
 14. Once a racer has missed twice in a row, nothing that they type makes me wait over 31 seconds for one bet or turn of theirs, until they've backed or moved.
 15. Unless I'm away when I'm dealt in, I'm never dropped for silence within 30 minutes of that deal.
+16. If I stay in a room, I go first at least once in any five races, whoever comes and goes.
 
 ## Other rules
 - A race starts with the ants at 4 cm and pins at 20 and 40. Ants may share a spot, and walk past pins and each other.
@@ -35,7 +36,7 @@
 - A player who leaves or is disconnected can't return to that race, and isn't paid. Their turns are discards, their name stays taken until it ends, and the results show their bet with "but left and wins nothing". One who's only away is paid.
 - A room holds five people, whatever bots it has, and the default one is `main`. Anybody who knows its name can join. Someone who joins during a race watches it, and plays in the next.
 - A room takes at most 10 joins in any 10 seconds, counting strangers' and bots'. Another is refused as busy, unless the room is full or the name is taken, and its connection stays open. Refused joins don't count, and a room that empties forgets its count. So a flood can keep a friend out for as long as it lasts, and the only remedy is a room name that strangers don't know.
-- Turns go in the order of joining. Each race's first turn goes to the next player after the one who last had it, whoever has come or gone. Sugar adds up for as long as a player stays connected, and nothing is saved.
+- The first turn goes to the racer, person or bot, who has waited longest for it: since the deal at which they last had it, or else since they joined. Turns go round from that racer in the order of joining. Sugar adds up for as long as a player stays connected, and nothing is saved.
 - Names of players and rooms are 1 to 12 ASCII letters or digits. All input is read as lower case.
 - Until a client has joined, any line but a blank one or a well-formed `join` closes the connection. After that, a bad line or one over 256 bytes is only refused.
 - The server takes 2,000 connections. It drops one that's silent for 30 minutes, reads nothing that it's sent for a minute, or falls 64 KB behind.

@@ -50,10 +50,10 @@ type Player {
   id: PlayerId,
   name: Name,
   sugar: Int = 0,
-  misses: Int = 0,               // since they last backed or moved for themselves
-  is_away: Bool = false,         // until they type a line
-  deals_attended: Int = 0,       // those at which they weren't away
-  has_gone_first: Bool = false,  // since the first turn last came back to the start of the list
+  misses: Int = 0,          // since they last backed or moved for themselves
+  is_away: Bool = false,    // until they type a line
+  deals_attended: Int = 0,  // those at which they weren't away
+  deals_waited: Int = 0,    // since they last had the first turn, or else since they joined
 }
 
 // A racer keeps their seat even if they leave the room.
@@ -393,14 +393,15 @@ fn Room.deal(edit self) {
   count = PlayerCount.of(@players.size) else panic("a room never has more people than seats")
   race = Race(count, luck.shuffled_deck())
 
-  // The first turn moves one player along with each race, whoever has come or gone.
-  first = @players.find_where(player => not player.has_gone_first) else 0
+  // Whoever has waited longest goes first. A tie goes to the earlier in the list, since the later
+  // must have joined after the earlier began to wait.
+  first = @players.find_max_by(player => player.deals_waited) else panic("a race has players")
   @players = List.filled_by(count, at => {
     player = @players[at]
     Player {
       ..player,
       deals_attended: player.deals_attended + if player.is_away { 0 } else { 1 },
-      has_gone_first: at <= first,
+      deals_waited: if at == first { 0 } else { player.deals_waited + 1 },
     }
   })
 

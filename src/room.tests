@@ -731,7 +731,7 @@ fn room_with_bot_to_play(race: Race) -> Room {
   var room = Room()
   room.join(ann, "ann")
   room.hear(ann, "bot")
-  room.player(ann).has_gone_first = true
+  room.player(bot1).deals_waited = 1
   room.hear(ann, "start")
   room.current().race = race
   _ = room.take_messages()
