@@ -42,17 +42,50 @@ test "a name is free again once its connection drops" with scenarios {
   })
 }
 
-test "a first line that isn't a join closes the connection" with scenarios {
+const try_again = "! Type join NAME or join NAME ROOM. Use up to 12 of a-z and 0-9 for each.\n"
+
+fn help_before_joining() -> Text {
+  "{commands.help()}\nType join NAME, or join NAME ROOM for another room.\n"
+}
+
+test "a newcomer can ask for help, and keep trying to join" with scenarios {
   with_server(() => {
-    line = each("hello", "join", "join a b c", "join a\u{1b}[2J", "join abcdefghijklm")
-    reply = write_bytes("a", "{line}\njoin ann\n", 1s)
-    expect reply.bytes().ends_with("each up to 12 letters or digits. Goodbye.\n")
-    expect reply.is_closed()
+    _ = send("ann", "join ann\n")
+    _ = receive("mary")
+    expect send("mary", "help\n") == help_before_joining()
+    slips = ["join mary-ann", "join José", "join", "join a b c", "join abcdefghijklm", "start"]
+    for line in slips.list() + ["hello", "join a\u{1b}[2J"] {
+      for _ in 0..2 { expect send("mary", "{line}\n") == try_again }
+    }
+
+    expect receive("ann") == ""
+    expect send("mary", "join mary\n").starts_with("mary joins. Here now: ann, mary.\n")
   })
 }
 
-test "an overlong first line closes the connection" with scenarios {
+test "a newcomer can quit" with scenarios {
   with_server(() => {
+    _ = receive("a")
+    reply = write_bytes("a", "quit\njoin ann\n", 1s)
+    expect reply.bytes().utf8_lossy() == "Goodbye.\n" and reply.is_closed()
+  })
+}
+
+test "a web request closes the connection, and no room hears what follows it" with scenarios {
+  with_server(() => {
+    _ = send("ann", "join ann\n")
+    request =
+      "{each("POST /", "GET /a?b", "PUT /{"a".repeat(300)}")} HTTP/1.1\r\nHost: ants\r\n\r\n"
+    cut = each(0, 2, 7)
+    _ = send("page", request[..cut])
+    expect write_bytes("page", "{request[cut..]}join eve\n", 1s).is_closed()
+    expect receive("ann") == ""
+  })
+}
+
+test "an overlong line before joining closes the connection" with scenarios {
+  with_server(() => {
+    _ = send("a", each("", "help\n", "hello\n"))
     reply = write_bytes("a", "join {"a".repeat(300)}\n", 1s)
     expect reply.bytes().ends_with("! That line is too long. Goodbye.\n") and reply.is_closed()
   })
