@@ -63,6 +63,49 @@ test "a newcomer can ask for help, and keep trying to join" with scenarios {
   })
 }
 
+table Word | text: Str       | is_name: Bool {
+  join     | "Join"          | true
+  help     | "HELP"          | true
+  quit     | "quit"          | true
+  start    | "start"         | true
+  longest  | "abcdefghijk9"  | true
+  too_long | "abcdefghijklm" | false
+  hyphened | "mary-ann"      | false
+  accented | "José"          | false
+  control  | "a\u{1b}[2J"    | false
+}
+
+test "whatever a newcomer types, each line gets its answer, and only quit closes the connection" (
+  lines: List<[Word?; 4]>,
+) with scenarios {
+  with_server(() => {
+    _ = send("ann", "join ann\n")
+    _ = receive("new")
+    for line in lines {
+      words = line.filter_map(word => word)
+      reply = write_bytes("new", "{line.map(word => word?.text else "").join(" ")}\r\n", 1s)
+      heard = reply.bytes().utf8_lossy()
+      expect reply.is_closed() == (words == [:quit])
+      if words is [:join, _] | [:join, _, _] and words.all(word => word.is_name) {
+        expect heard.contains(" joins. Here now: ")
+        return
+      }
+
+      expect receive("ann") == ""
+      expect heard == match words {
+        [] => ""
+        [:help] => help_before_joining()
+        [:quit] => "Goodbye.\n"
+        else => try_again
+      }
+
+      if reply.is_closed() { return }
+    }
+
+    expect send("new", "join mary\n").starts_with("mary joins. Here now: ann, mary.\n")
+  })
+}
+
 test "a newcomer can quit" with scenarios {
   with_server(() => {
     _ = receive("a")
