@@ -38,7 +38,8 @@
 - A room takes at most 10 joins in any 10 seconds, counting strangers' and bots'. Another is refused as busy, unless the room is full or the name is taken, and its connection stays open. Refused joins don't count, and a room that empties forgets its count. So a flood can keep a friend out for as long as it lasts, and the only remedy is a room name that strangers don't know.
 - The first turn goes to the racer, person or bot, who has waited longest for it: since the deal at which they last had it, or else since they joined. Turns go round from that racer in the order of joining. Sugar adds up for as long as a player stays connected, and nothing is saved.
 - Names of players and rooms are 1 to 12 ASCII letters or digits. All input is read as lower case.
-- Until a client has joined, any line but a blank one or a well-formed `join` closes the connection. After that, a bad line or one over 256 bytes is only refused.
+- Before a client has joined, `help` gives the help and how to join, and `quit` closes the connection. Any other line that isn't blank or a well-formed `join` is refused, and they can keep trying. No room hears of it or counts it.
+- A line over 256 bytes before joining closes the connection, and so does opening with a web request. After joining, a long line is only refused.
 - The server takes 2,000 connections. It drops one that's silent for 30 minutes, reads nothing that it's sent for a minute, or falls 64 KB behind.
 - Nobody is dropped for silence while they watch a race, and their 30 minutes begin again when it ends. A deal begins them again for each racer who isn't away at it. It doesn't for one who is, so an abandoned seat is still freed.
 - `bot` adds a bot with no sugar, under the first free name of bot1 to bot4, and `dismiss` forgets its sugar. A person who asks for one of those names is told that it's taken, even by a room that's full.

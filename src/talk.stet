@@ -3,6 +3,7 @@ import net
 import shared_state
 import tasks
 import server/listener
+import ./commands
 import ./lobby { Shared, Ticket }
 import ./room { Name, PlayerId }
 
@@ -17,10 +18,9 @@ pub const options: listener.Options = listener.Options {
   limits: tasks.Limits { cpu: :per_slice(10s), memory: 4 << 20 },
 }
 
-const welcome = "Welcome to Ants on Elastic!\nType join NAME, or join NAME ROOM for another room.\n"
-
-const how_to_join =
-  "! Begin with join NAME or join NAME ROOM, each up to 12 letters or digits. Goodbye.\n"
+const how_to_join = "Type join NAME, or join NAME ROOM for another room.\n"
+const not_a_join = "! Type join NAME or join NAME ROOM. Use up to 12 of a-z and 0-9 for each.\n"
+const goodbye = "Goodbye.\n"
 
 // However a connection ends, even in a panic, its Seated is dropped, and the player leaves.
 unique type Seated { ticket: Ticket } cleanup leave(ticket)
@@ -30,8 +30,8 @@ fn leave(ticket: Ticket) {
 }
 
 pub fn handle_connection(edit connection: listener.Connection) {
-  connection.send(welcome)
-  seated = join_room(edit connection) else return connection.send(how_to_join)
+  connection.send("Welcome to Ants on Elastic!\n{how_to_join}")
+  seated = join_room(edit connection) else return connection.send(goodbye)
   player = seated.ticket.player
   var is_line_refused = false  // The line that's arriving has been found to be too long.
   var spared_until = MonotonicTime.distant_past()  // Silence can't end the connection before then.
@@ -72,7 +72,7 @@ pub fn handle_connection(edit connection: listener.Connection) {
     // The room hears a refused line as a blank one, which still shows that its player is there.
     text = if is_line_refused { "" } else { as_text(line) }
     is_line_refused = false
-    if text.trim() == "quit" { return connection.send("Goodbye.\n") }
+    if text.trim() == "quit" { return connection.send(goodbye) }
     shared_state.change(Shared, (state, tx) => state.hear(edit tx, seated.ticket, text))
   }
 }
@@ -113,13 +113,20 @@ fn ring_alarm(time: MonotonicTime, key: tasks.Notify) {
 
 fn as_text(line: [u8]) -> Text { line.utf8_lossy().lower_ascii() }
 
-// Returns none at a line that isn't a join, since the client may be speaking some other protocol.
+// Returns none if the client quits. The listener itself ends one that opens with a web request.
 fn join_room(edit connection: listener.Connection) -> Seated? {
   loop {
     connection.mark_idle()
     line = as_text(connection.read_line(max_line_size))
     if line.is_blank() { continue }
-    (name, room_name) = try parse_join(line)
+    if line.trim() == "quit" { return none }
+    (name, room_name) = parse_join(line) else {
+      connection.send(
+        if line.trim() == "help" { "{commands.help()}\n{how_to_join}" } else { not_a_join }
+      )
+      continue
+    }
+
     ticket = shared_state.change(
       Shared,
       (state, tx) => state.join(edit tx, room_name, name),
