@@ -27,6 +27,17 @@ test "a bot makes the longest walk for an ant of its own that's still out" {
   expect choose_move(Rope(4).walked(:red, 56), hand[..2], red_and_gold) == :walk(:gold, 6)
 }
 
+test "a walk to the sugar counts as all of its steps" {
+  hand = [
+    Card.walk(:gold, 9),
+    :walk(:red, 7),
+    :walk(:blue, 13),
+    :walk(:green, 11),
+    :walk(:black, 9),
+  ]
+  expect choose_move(Rope(4).walked(:gold, 55), hand, red_and_gold) == :walk(:gold, 9)
+}
+
 test "with nothing to gain, a bot discards a walk that's no use to it" {
   useless = each(Card.walk(:blue, 13), :walk(:red, 7))
   rope = Rope(4).released(20).released(40).walked(:red, 56)
