@@ -1,13 +1,13 @@
 # Notes
 
 ## Open questions about the spec
-- **Should `cards` give away what others have discarded?** The ticket asks for just the cards in the deck and the hands. But discards are secret, and that list would name each one as it went. With two players and an empty deck, it would also give each the other's whole hand. Rule 4 outranks the ticket, so a card that somebody else discarded stays on my list, and "no release is left" can be trusted but "1 release" may be one too many. An exact list would need discards to be made face up.
+None.
 
 ## Rules that must always hold
 1. Stretching or releasing never changes the ants' order, or the bit of rubber that each stands on.
 2. A step covers the same ground however stretched the rope is.
 3. No position is ever rounded. A move that's too fine to track is refused, and a refused move changes nothing.
-4. Nobody learns my cards, or which ants I back, before the race is over.
+4. Nobody learns my cards, or which ants I back, before the race is over, beyond what can be worked out from the moves.
 5. Nobody moves out of turn or without the card for it, and nobody can hold up a race for ever.
 6. I'm paid once a race, for my two ants. What the results say that I win is just what I'm paid.
 7. An ant that finishes ahead always pays more than one behind it. The five ants together never pay more than 20, and no bet wins more than 16.
@@ -24,7 +24,7 @@
 ## Other rules
 - A race starts with the ants at 4 cm and pins at 20 and 40. Ants may share a spot, and walk past pins and each other.
 - The deck has 78 cards: for each ant, walks of 7, 7, 9, 9, 9, 11, 11 and 13 steps; 8 walks of 6 steps for any ant; 8 pins; 14 stretches; and 8 releases. It's shuffled afresh for each race, and never during one.
-- `cards` lists the whole deck, less the cards that have been played and those that the asker has discarded, by choice or by missing a turn. That's the tally that they could keep on paper, and it includes the card that took an ant home. Others' discards stay on it, even a bot's or those of a player who has left, so it can have more cards than `look` says are left to play.
+- `cards` lists the whole deck, less the cards that have been played and those that the asker has discarded, by choice or by missing a turn. That's the tally that they could keep on paper, and it includes the card that took an ant home. Discards are secret, so others' discards stay on it, even a bot's or those of a player who has left, so it can have more cards than `look` says are left to play.
 - Its walk rows give the steps on each card, smallest first, or `none`, and an ant that's home keeps its row. Its last row always counts pins, stretches and releases. Racers and watchers may ask from the deal until the results, and only the asker hears the answer.
 - Pins go at whole centimeters. A stretch squeezes the sections next to it, and can't pull a pin onto or past the next.
 - A move is too fine if it leads to any position whose lowest denominator is over 10^15.
