@@ -1,8 +1,9 @@
 // These tests run the real main on a simulated network and clock, so a wait takes no time and a
 // race can be repeated.
 import shared_state
+import sim
 import tasks
-import server/scenarios { checkpoint, close, send_sigterm, wait, write_bytes }
+import server/scenarios { checkpoint, close, send_sigterm, wait, write_bytes, write_bytes_until }
 import ./commands
 import ./room { PlayerId }
 
@@ -518,6 +519,23 @@ test "a racer who comes back after every miss has 30 seconds a turn, and is paid
 
     expect Clock.monotonic() < dealt_at + 25m
     expect receive("bob").ends_with(both_are_paid)
+  })
+}
+
+test "whenever such a turn begins, it's over in 31 seconds, even if the server runs late"
+    with scenarios {
+  with_server(() => {
+    _ = stall_until_bob_is_away()
+    simulate(only: [], () => {
+      sim.set_max_delay(50ms)
+      for turn in 0..38 {
+        _ = send("bob", "\n")
+        wait(27ms * turn)
+        began = hand_over_to_bob()
+        _ = write_bytes_until("ann", "", 1m, reply => reply.bytes().contains("bob discards."))
+        expect 30s <= Clock.monotonic() - began <= 31s
+      }
+    })
   })
 }
 
