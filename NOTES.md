@@ -32,7 +32,7 @@ None.
 - Ants that aren't home at the end are placed by where they stand, and those at the same spot are in a dead heat. They share the better place, and split the prizes for the places that they fill equally, each share rounded down. Each backer of an ant gets its whole share.
 - A player has two minutes to back or to move. After that, two ants are backed at random, or their first card is discarded. Only their own accepted bet or move, which may be a discard, clears their misses. Other lines and new races don't.
 - After two misses in a row they're away, and their turns are passed at once until they type a line, even a blank or refused one, or `cards`. They then have 30 seconds, counted from the deal or the beginning of their turn, until they next back or move. Another miss makes them away again.
-- A racer who's away at a deal and types nothing has 10 seconds to back. Racers' clocks are checked once a second, so each may get up to a second more.
+- A racer who's away at a deal and types nothing has 10 seconds to back. Racers' clocks are checked twice a second, so each may get a little more, but under a second.
 - A player who leaves or is disconnected can't return to that race, and isn't paid. Their turns are discards, their name stays taken until it ends, and the results show their bet with "but left and wins nothing". One who's only away is paid.
 - A room holds five people, whatever bots it has, and the default one is `main`. Anybody who knows its name can join. Someone who joins during a race watches it, and plays in the next.
 - A room takes at most 10 joins in any 10 seconds, counting strangers' and bots'. Another is refused as busy, unless the room is full or the name is taken, and its connection stays open. Refused joins don't count, and a room that empties forgets its count. So a flood can keep a friend out for as long as it lasts, and the only remedy is a room name that strangers don't know.

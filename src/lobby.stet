@@ -7,6 +7,9 @@ import ./room { Message, Name, PlayerId, Room }
 const max_outbox_size = 64 << 10  // A player who falls further behind than this is disconnected.
 const output_added = tasks.Notify.new()
 
+// Nobody may get over a second more than their time, and a busy server needs some of that.
+const tick = 500ms
+
 pub shared port Shared = SharedState<Lobby>
 
 // What a player has yet to be sent. If `is_last` is set, their connection ends after that.
@@ -90,7 +93,7 @@ fn Lobby.hurry(edit self, edit tx: Tx, room_name: Str) {
 
 // Runs until the server stops. A panic in one room doesn't stop the others' clocks.
 pub fn keep_time() {
-  while tasks.sleep(1s) is :woke {
+  while tasks.sleep(tick) is :woke {
     overdue =
       shared_state.read(Shared, state => state.rooms.keys_where((_, room) => room.is_overdue()))
     for room_name in overdue {

@@ -17,7 +17,7 @@ const time_after_coming_back = 30s  // until they next back or move
 const time_to_back_if_away = 10s
 const misses_until_away = 2  // in a row. After that, the race stops waiting for that player.
 
-// So that people can follow. The lobby looks once a second, so a bot may take a second more.
+// So that people can follow. The lobby only looks twice a second, so a bot may take a little more.
 const bot_pause = 1s
 const bot_names: List<Name> = ["bot1", "bot2", "bot3", "bot4"]
 
