@@ -4,6 +4,7 @@ import shared_state
 import sim
 import tasks
 import server/scenarios { checkpoint, close, send_sigterm, wait, write_bytes, write_bytes_until }
+import ./cards
 import ./commands
 import ./room { PlayerId }
 
@@ -213,20 +214,35 @@ test "nor does a shutdown wait for a watcher" with scenarios {
   })
 }
 
-// Goes on from `begin_race`, and returns what bob hears at the last turn.
-fn discard_to_the_end() -> Text {
-  var last = ""
-  for turn in 0..78 {
-    last = send(if turn % 2 == 0 { "ann" } else { "bob" }, "discard 1\n")
+// Has these racers discard in this order, each after `pause`, until the race is over or `end_turn`
+// comes. Any bots have to play within the pauses. Returns all that each racer has heard.
+fn discard_in_turn(
+  racers: [Str],
+  pause: Duration = 0s,
+  first_turn: Int = 0,
+  end_turn: Int = cards.deck().size,
+) -> List<Text> {
+  var heard = List.filled(racers.size, Text(""))
+  for turn in first_turn..end_turn {
+    at = turn % racers.size
+    wait(pause)
+    heard[at].add(send(racers[at], "discard 1\n"))
+    if heard[at].contains("Sugar so far:") { break }
   }
 
-  last
+  for at, name in racers {
+    heard[at].add(write_bytes(name, "", 10ms).bytes().utf8_lossy())
+  }
+
+  heard
 }
 
 test "a race is played to its end over the network" with scenarios {
   with_server(() => {
     begin_race()
-    expect discard_to_the_end().ends_with("""
+    heard = discard_in_turn(["ann", "bob"])
+    expect heard[1].count(" discards.\n") == 78
+    expect heard[1].ends_with("""
       The race is over!
         1st red   pays 4
         1st gold  pays 4
@@ -238,7 +254,7 @@ test "a race is played to its end over the network" with scenarios {
       Sugar so far: ann 8, bob 8. Type start to race again.
 
       """)
-    expect receive("ann").ends_with("Sugar so far: ann 8, bob 8. Type start to race again.\n")
+    expect heard[0].ends_with("Sugar so far: ann 8, bob 8. Type start to race again.\n")
   })
 }
 
@@ -646,19 +662,11 @@ test "deals don't keep the seat of a player who's away" with scenarios {
   })
 }
 
-// Goes on from `begin_race`, with this long for each of these turns.
-fn discard_slowly(first_turn: Int, end_turn: Int, pause: Duration) {
-  for turn in first_turn..end_turn {
-    wait(pause)
-    _ = send(if turn % 2 == 0 { "ann" } else { "bob" }, "discard 1\n")
-  }
-}
-
 test "a silent watcher hears the end of a long race, and then has 30 minutes" with scenarios {
   with_server(() => {
     begin_race()
     _ = send("cy", "join cy\n")
-    discard_slowly(0, 78, 31s)
+    _ = discard_in_turn(["ann", "bob"], 31s)
     ended_at = Clock.monotonic()
     expect receive("cy").contains("The race is over!")
     expect_dropped_at("cy", ended_at + 30m)
@@ -684,9 +692,9 @@ test "whatever a watcher types and when, they have 30 minutes from that or the r
   with_server(() => {
     begin_race()
     _ = send("cy", "join cy\n")
-    discard_slowly(0, during.0, 1s * seconds_a_turn)
+    _ = discard_in_turn(["ann", "bob"], 1s * seconds_a_turn, end_turn: during.0)
     _ = send("cy", during.1.text)
-    discard_slowly(during.0, 78, 1s * seconds_a_turn)
+    _ = discard_in_turn(["ann", "bob"], 1s * seconds_a_turn, first_turn: during.0)
     var silent_since = Clock.monotonic()
     expect receive("cy").contains("The race is over!")
 
@@ -715,7 +723,7 @@ test "whenever a deal comes, a silent racer has 30 minutes from it, unless they'
       :is_new => for name in ["ann", "bob"] { _ = send(name, "join {name}\n") }
       :has_raced => {
         begin_race()
-        _ = discard_to_the_end()
+        _ = discard_in_turn(["ann", "bob"])
       }
       :is_away | :has_come_back => race_until_bob_is_away()
     }
@@ -877,8 +885,8 @@ test "a flood of joins costs a racer neither her seat nor her sugar" with scenar
     begin_race()
     flood()
     expect not receive("ann").contains("! ")
-    _ = discard_to_the_end()
-    expect receive("ann").ends_with("Sugar so far: ann 8, bob 8. Type start to race again.\n")
+    expect discard_in_turn(["ann", "bob"])[0]
+      .ends_with("Sugar so far: ann 8, bob 8. Type start to race again.\n")
 
     flood()
     expect not receive("ann").contains("! ")
@@ -889,6 +897,8 @@ test "a flood of joins costs a racer neither her seat nor her sugar" with scenar
 }
 
 const name_taken = "! That name is taken in this room. Try another.\n"
+
+const bot_time = 3s  // the longest that a bot may take to back or move
 
 // Types a line after which the race waits for bot1, and returns all that's heard until it has
 // acted.
@@ -966,24 +976,6 @@ test "bots race on with somebody who's away, and are never away themselves" with
   })
 }
 
-// Has these racers discard whenever they may, and returns all that the first of them hears.
-fn race_to_the_end(racers: [Str]) -> Text {
-  var heard = ""
-  for _ in 0..78 * 3 {
-    for name in racers {
-      reply = send(name, "discard 1\n")
-      if name == racers[0] { heard.add(reply) }
-    }
-
-    wait(1s)
-    heard.add(receive(racers[0]))
-    if heard.contains("Sugar so far:") { break }
-  }
-
-  for name in racers { _ = receive(name) }
-  heard
-}
-
 // Reads a player's total from the end of a race.
 fn total(results: Str, name: Str) -> Int {
   number_after(results.cut_text("Sugar so far:").1 else panic("the race is over"), " {name} ")
@@ -1004,7 +996,7 @@ test "people come first: bots never fill a room, and leave before a deal to make
     expect send("fay", "join fay\n").contains("! That room is full.")
     expect send("cy", "start\n").ends_with("! A race is already on.\n")
     _ = send("ann", "back red gold\n")
-    first = race_to_the_end(["ann", "bob"])
+    first = discard_in_turn(["ann", "bob"], bot_time * 3)[0]
     expect not first.contains("leaves.")
 
     expect send("ann", "start\n").starts_with(
@@ -1012,7 +1004,7 @@ test "people come first: bots never fill a room, and leave before a deal to make
     )
     people = ["bob", "cy", "dee", "eve", "ann"]
     for name in people { _ = send(name, "back red gold\n") }
-    second = race_to_the_end(people)
+    second = discard_in_turn(people)[0]
     expect total(first, "ann") + total(first, "bob") > 0
     for name in ["ann", "bob"] { expect total(second, name) == total(first, name) + 8 }
   })
@@ -1101,7 +1093,7 @@ test "a race goes on for a watcher, and bots last only as long as some person do
 
     expect send("cy", "dismiss bot1\nbot\n") == "bot1 leaves.\nbot1 joins. Here now: cy, bot1.\n"
     _ = send("cy", "start\nback red gold\n")
-    second = race_to_the_end(["cy"])
+    second = discard_in_turn(["cy"], bot_time * 2)[0]
     expect total(second, "bot1") == bot_winnings(second)
 
     expect send("cy", "start\nback red gold\n").starts_with("A new race!")
