@@ -367,40 +367,18 @@ test "of three who ask for the cards at once, only the one who discarded sees wh
   })
 }
 
-// Goes on from `begin_race` until ann is away, and it's bob's turn.
-fn miss_two_turns() {
-  wait(122s)
-  _ = send("bob", "discard 1\n")
-  wait(122s)
-  expect receive("ann").contains("Your turns will be passed until you type something.\n")
-}
-
 test "a player who misses two turns isn't waited for until they type again" with scenarios {
   with_server(() => {
-    begin_race()
-    miss_two_turns()
-    expect send("bob", "discard 1\n").contains("bob discards.\nann discards.\n")
-    _ = send("ann", "\n")
-    expect send("bob", "discard 1\n") == "bob discards.\nWaiting for ann to play.\n"
+    _ = race_until_bob_is_away(first_miss: :turn)
+    expect send("ann", "discard 1\n").contains("ann discards.\nbob discards.\n")
+    _ = send("bob", "\n")
+    expect send("ann", "discard 1\n") == "ann discards.\nWaiting for bob to play.\n"
   })
-}
-
-// Leaves two players between races. Bob is away, and ann has no misses.
-fn race_until_bob_is_away() {
-  _ = send("ann", "join ann\n")
-  _ = send("bob", "join bob\nstart\n")
-  _ = send("ann", "back red gold\n")
-  for turns in [1, 38] {
-    wait(122s)
-    _ = send("ann", "discard 1\n".repeat(turns))
-  }
-
-  expect receive("bob").ends_with("Type start to race again.\n")
 }
 
 // Deals a race while bob is away, and returns the time of the deal.
 fn deal_while_bob_is_away() -> MonotonicTime {
-  race_until_bob_is_away()
+  finish_race_without_bob()
   dealt_at = Clock.monotonic()
   expect send("ann", "start\n").starts_with("A new race! Turns go bob, ann.\n")
   _ = receive("bob")
@@ -482,7 +460,7 @@ test "a racer who comes back and backs in time has two minutes for their first t
 
 test "a racer who comes back by starting a race has 30 seconds to back" with scenarios {
   with_server(() => {
-    race_until_bob_is_away()
+    finish_race_without_bob()
     dealt_at = Clock.monotonic()
     expect send("bob", "start\n").starts_with("A new race!")
     _ = receive("ann")
@@ -492,30 +470,44 @@ test "a racer who comes back by starting a race has 30 seconds to back" with sce
   })
 }
 
-// Bob only sends blank lines, 100 seconds apart, until he's away and it's ann's second turn.
-// Returns the time of the deal.
-fn stall_until_bob_is_away() -> MonotonicTime {
+type FirstMiss = bet | turn
+
+// Begins a race in which bob misses twice in a row, though he sends `chatter` before each miss. He
+// ends up away, at ann's turn. Returns the time at which the race first waited for him in vain.
+fn race_until_bob_is_away(first_miss: FirstMiss = :bet, chatter: Str = "") -> MonotonicTime {
   _ = send("ann", "join ann\n")
   _ = send("bob", "join bob\n")
-  dealt_at = Clock.monotonic()
+  var since = Clock.monotonic()
   _ = send("ann", "start\nback red gold\n")
-  wait_until(dealt_at + 100s)
-  _ = send("bob", "\n")
-  _ = expect_bob_to_run_out_at(dealt_at + 2m)
+  if first_miss == :turn {
+    _ = send("bob", "back red gold\n")
+    since = hand_over_to_bob()
+  }
+
+  wait_until(since + 100s)
+  _ = send("bob", chatter)
+  _ = expect_bob_to_run_out_at(since + 2m)
 
   began = hand_over_to_bob()
-  wait_until(dealt_at + 200s)
-  expect not send("bob", "\n").contains("will be passed")
+  wait_until(since + 200s)
+  expect not send("bob", chatter).contains("will be passed")
   _ = expect_bob_to_run_out_at(began + 2m)
   expect receive("bob").starts_with("bob has run out of time.\n{now_away}bob discards.\n")
-  dealt_at
+  since
+}
+
+// Leaves two players between races. Bob is away, and ann has no misses.
+fn finish_race_without_bob() {
+  _ = race_until_bob_is_away()
+  _ = discard_in_turn(["ann"])
+  expect receive("bob").ends_with("Type start to race again.\n")
 }
 
 const both_are_paid = "and wins 8.\nSugar so far: ann 8, bob 8. Type start to race again.\n"
 
 test "a racer who only sends blank lines is away after two misses, and is paid" with scenarios {
   with_server(() => {
-    dealt_at = stall_until_bob_is_away()
+    dealt_at = race_until_bob_is_away(chatter: "\n")
     for _ in 0..38 {
       expect send("ann", "discard 1\n").contains("ann discards.\nbob discards.\n")
     }
@@ -527,7 +519,7 @@ test "a racer who only sends blank lines is away after two misses, and is paid" 
 
 test "a racer who comes back after every miss has 30 seconds a turn, and is paid" with scenarios {
   with_server(() => {
-    dealt_at = stall_until_bob_is_away()
+    dealt_at = race_until_bob_is_away(chatter: "\n")
     for _ in 0..38 {
       _ = send("bob", "\n")
       _ = expect_bob_to_run_out_at(hand_over_to_bob() + 30s)
@@ -541,7 +533,7 @@ test "a racer who comes back after every miss has 30 seconds a turn, and is paid
 test "whenever such a turn begins, it's over in 31 seconds, even if the server runs late"
     with scenarios {
   with_server(() => {
-    _ = stall_until_bob_is_away()
+    _ = race_until_bob_is_away(chatter: "\n")
     simulate(only: [], () => {
       sim.set_max_delay(50ms)
       for turn in 0..38 {
@@ -557,7 +549,7 @@ test "whenever such a turn begins, it's over in 31 seconds, even if the server r
 
 // Bob comes back during ann's turn, and is refused a move in his own. Returns when that began.
 fn come_back_and_be_refused() -> MonotonicTime {
-  _ = stall_until_bob_is_away()
+  _ = race_until_bob_is_away(chatter: "\n")
   _ = send("bob", "look\n")
   began = hand_over_to_bob()
   wait_until(began + 10s)
@@ -725,7 +717,7 @@ test "whenever a deal comes, a silent racer has 30 minutes from it, unless they'
         begin_race()
         _ = discard_in_turn(["ann", "bob"])
       }
-      :is_away | :has_come_back => race_until_bob_is_away()
+      :is_away | :has_come_back => finish_race_without_bob()
     }
 
     var last_words = ""
@@ -781,10 +773,9 @@ test "a player who has pasted too much still hears that it's their turn" with sc
 
 test "a player who's away is back after a line that's too long" with scenarios {
   with_server(() => {
-    begin_race()
-    miss_two_turns()
-    expect send("ann", "{"x".repeat(300)}\n") == "! That line is too long.\n"
-    expect send("bob", "discard 1\n").ends_with("bob discards.\nWaiting for ann to play.\n")
+    _ = race_until_bob_is_away(first_miss: :turn)
+    expect send("bob", "{"x".repeat(300)}\n") == "! That line is too long.\n"
+    expect send("ann", "discard 1\n").ends_with("ann discards.\nWaiting for bob to play.\n")
   })
 }
 
@@ -796,21 +787,20 @@ test "however long a line is and however it's split, its player hears the room, 
   ends_in_crlf: Bool,
 ) with scenarios {
   with_server(() => {
-    begin_race()
-    miss_two_turns()
-    var heard = send("ann", "x")
+    _ = race_until_bob_is_away(first_miss: :turn)
+    var heard = send("bob", "x")
     for at, size in pieces {
-      heard.add(send("ann", " ".repeat(size)))
+      heard.add(send("bob", " ".repeat(size)))
       _ = send("watcher{at}", "join w{at}\n")
-      heard.add(receive("ann"))
+      heard.add(receive("bob"))
       expect heard.contains("w{at} joins.")
     }
 
-    heard.add(send("ann", if ends_in_crlf { " quit\r\n" } else { " quit\n" }))
+    heard.add(send("bob", if ends_in_crlf { " quit\r\n" } else { " quit\n" }))
     expect heard.count("! ") == 1
     expect heard.contains("! That line is too long.") == ("x quit".size + pieces.sum() > 256)
-    expect send("bob", "discard 1\n").ends_with("bob discards.\nWaiting for ann to play.\n")
-    expect send("ann", "discard 1\n").contains("ann discards.\n")
+    expect send("ann", "discard 1\n").ends_with("ann discards.\nWaiting for bob to play.\n")
+    expect send("bob", "discard 1\n").contains("bob discards.\n")
   })
 }
 
