@@ -4,183 +4,15 @@ import shared_state
 import sim
 import tasks
 import server/scenarios { checkpoint, close, send_sigterm, wait, write_bytes, write_bytes_until }
-import ./cards
 import ./commands
 import ./room { PlayerId }
+import ./scenes/helpers {
+  begin_race, busy, discard_in_turn, expect_bob_to_run_out_at, finish_race_without_bob,
+  hand_over_to_bob, name_taken, now_away, race_until_bob_is_away, receive, send, wait_until,
+}
 
-fn with_server(scenario: fn()) {
+pub fn with_server(scenario: fn()) {
   scenarios.run(main, settings: ["--listen", "127.0.0.1:8090"], scenario)
-}
-
-// Sends text on the named connection, which stays open, and returns what arrives within a second.
-fn send(connection: Str, text: Str) -> Text {
-  write_bytes(connection, text, 1s).bytes().utf8_lossy()
-}
-
-fn receive(connection: Str) -> Text { send(connection, "") }
-
-fn wait_until(time: MonotonicTime) { wait(time - Clock.monotonic()) }
-
-test "players see who comes and goes in their own room" with scenarios {
-  with_server(() => {
-    expect receive("ann").starts_with("Welcome to Ants on Elastic!")
-    expect send("ann", "\r\nJOIN Ann\r\n").starts_with("ann joins. Here now: ann.\n")
-    expect send("cy", "join cy attic\n").contains("cy joins. Here now: cy.\n")
-    _ = send("bob", "join bob\n")
-    expect receive("ann") == "bob joins. Here now: ann, bob.\n"
-    expect send("bob", "quit\n") == "Goodbye.\n"
-    expect receive("ann") == "bob leaves.\n"
-    expect receive("cy") == ""
-  })
-}
-
-test "a name is free again once its connection drops" with scenarios {
-  with_server(() => {
-    _ = send("first", "join ann\n")
-    expect send("second", "join ann\n").contains("! That name is taken")
-    close("first")
-    _ = receive("second")
-    expect send("second", "join ann\n").starts_with("ann joins. Here now: ann.\n")
-  })
-}
-
-const try_again = "! Type join NAME or join NAME ROOM. Use up to 12 of a-z and 0-9 for each.\n"
-
-fn help_before_joining() -> Text {
-  "{commands.help()}\nType join NAME, or join NAME ROOM for another room.\n"
-}
-
-test "a newcomer can ask for help, and keep trying to join" with scenarios {
-  with_server(() => {
-    _ = send("ann", "join ann\n")
-    _ = receive("mary")
-    expect send("mary", "help\n") == help_before_joining()
-    slips = ["join mary-ann", "join José", "join", "join a b c", "join abcdefghijklm", "start"]
-    for line in slips.list() + ["hello", "join a\u{1b}[2J"] {
-      for _ in 0..2 { expect send("mary", "{line}\n") == try_again }
-    }
-
-    expect receive("ann") == ""
-    expect send("mary", "join mary\n").starts_with("mary joins. Here now: ann, mary.\n")
-  })
-}
-
-table Word | text: Str       | is_name: Bool {
-  join     | "Join"          | true
-  help     | "HELP"          | true
-  quit     | "quit"          | true
-  start    | "start"         | true
-  longest  | "abcdefghijk9"  | true
-  too_long | "abcdefghijklm" | false
-  hyphened | "mary-ann"      | false
-  accented | "José"          | false
-  control  | "a\u{1b}[2J"    | false
-}
-
-test "whatever a newcomer types, each line gets its answer, and only quit closes the connection" (
-  lines: List<[Word?; 4]>,
-) with scenarios {
-  with_server(() => {
-    _ = send("ann", "join ann\n")
-    _ = receive("new")
-    for line in lines {
-      words = line.filter_map(word => word)
-      reply = write_bytes("new", "{line.map(word => word?.text else "").join(" ")}\r\n", 1s)
-      heard = reply.bytes().utf8_lossy()
-      expect reply.is_closed() == (words == [:quit])
-      if words is [:join, _] | [:join, _, _] and words.all(word => word.is_name) {
-        expect heard.contains(" joins. Here now: ")
-        return
-      }
-
-      expect receive("ann") == ""
-      expect heard == match words {
-        [] => ""
-        [:help] => help_before_joining()
-        [:quit] => "Goodbye.\n"
-        else => try_again
-      }
-
-      if reply.is_closed() { return }
-    }
-
-    expect send("new", "join mary\n").starts_with("mary joins. Here now: ann, mary.\n")
-  })
-}
-
-test "a newcomer can quit" with scenarios {
-  with_server(() => {
-    _ = receive("a")
-    reply = write_bytes("a", "quit\njoin ann\n", 1s)
-    expect reply.bytes().utf8_lossy() == "Goodbye.\n" and reply.is_closed()
-  })
-}
-
-test "a web request closes the connection, and no room hears what follows it" with scenarios {
-  with_server(() => {
-    _ = send("ann", "join ann\n")
-    request =
-      "{each("POST /", "GET /a?b", "PUT /{"a".repeat(300)}")} HTTP/1.1\r\nHost: ants\r\n\r\n"
-    cut = each(0, 2, 7)
-    _ = send("page", request[..cut])
-    expect write_bytes("page", "{request[cut..]}join eve\n", 1s).is_closed()
-    expect receive("ann") == ""
-  })
-}
-
-test "an overlong line before joining closes the connection" with scenarios {
-  with_server(() => {
-    _ = send("a", each("", "help\n", "hello\n"))
-    reply = write_bytes("a", "join {"a".repeat(300)}\n", 1s)
-    expect reply.bytes().ends_with("! That line is too long. Goodbye.\n") and reply.is_closed()
-  })
-}
-
-test "of six who join at once, five get a seat" with scenarios {
-  with_server(() => {
-    replies = simulate(only: [], () => tasks.map_index(6, i => send("p{i}", "join p{i}\n")))
-    expect replies.count(reply => reply.contains("! That room is full.")) == 1
-    expect replies.count(reply => reply.contains(" joins. ")) == 5
-  })
-}
-
-const busy = "! That room is busy. Try again in a few seconds.\n"
-
-test "a room takes ten joins in any ten seconds" with scenarios {
-  with_server(() => {
-    began = Clock.monotonic()
-    _ = send("ann", "join ann\n")
-    wait_until(began + 5s)
-    for visit in 0..9 {
-      expect send("cy{visit}", "join cy\nquit\n").contains("cy joins.")
-    }
-
-    expect receive("ann").count("cy joins.") == 9
-
-    wait_until(began + 6s)
-    expect send("dee", "join dee\n").ends_with(busy)
-    expect send("other", "join ann\n")
-      .ends_with("! That name is taken in this room. Try another.\n")
-    expect send("other", "join ann attic\n").starts_with("ann joins.")
-    expect receive("ann") == ""
-
-    wait_until(began + 11s)
-    expect send("dee", "join dee\n").starts_with("dee joins. Here now: ann, dee.\n")
-    wait_until(began + 12s)
-    expect send("eve", "join eve\n").ends_with(busy)
-    wait_until(began + 16s)
-    expect send("eve", "join eve\n").starts_with("eve joins. Here now: ann, dee, eve.\n")
-  })
-}
-
-test "of four who join at once when a room has two joins left, two get in" with scenarios {
-  with_server(() => {
-    _ = send("ann", "join ann\n")
-    for visit in 0..7 { _ = send("cy{visit}", "join cy\nquit\n") }
-    replies = simulate(only: [], () => tasks.map_index(4, i => send("p{i}", "join p{i}\n")))
-    expect replies.count(reply => reply.ends_with(busy)) == 2
-    expect replies.count(reply => reply.contains(" joins. ")) == 2
-  })
 }
 
 test "a shutdown doesn't wait for an idle player" with scenarios {
@@ -194,14 +26,6 @@ test "a shutdown doesn't wait for an idle player" with scenarios {
   })
 }
 
-// Leaves two players at ann's first turn.
-fn begin_race() {
-  _ = send("ann", "join ann\n")
-  _ = send("bob", "join bob\nstart\nback red gold\n")
-  expect send("ann", "back blue gold\n").ends_with("Your turn.\n")
-  expect receive("bob").ends_with("Waiting for ann to play.\n")
-}
-
 test "nor does a shutdown wait for a watcher" with scenarios {
   with_server(() => {
     begin_race()
@@ -212,29 +36,6 @@ test "nor does a shutdown wait for a watcher" with scenarios {
     expect checkpoint().at - since.at < 1000
     expect receive("cy").ends_with("! The server is shutting down. Goodbye.\n")
   })
-}
-
-// Has these racers discard in this order, each after `pause`, until the race is over or `end_turn`
-// comes. Any bots have to play within the pauses. Returns all that each racer has heard.
-fn discard_in_turn(
-  racers: [Str],
-  pause: Duration = 0s,
-  first_turn: Int = 0,
-  end_turn: Int = cards.deck().size,
-) -> List<Text> {
-  var heard = List.filled(racers.size, Text(""))
-  for turn in first_turn..end_turn {
-    at = turn % racers.size
-    wait(pause)
-    heard[at].add(send(racers[at], "discard 1\n"))
-    if heard[at].contains("Sugar so far:") { break }
-  }
-
-  for at, name in racers {
-    heard[at].add(write_bytes(name, "", 10ms).bytes().utf8_lossy())
-  }
-
-  heard
 }
 
 test "a race is played to its end over the network" with scenarios {
@@ -410,28 +211,6 @@ test "the other racers keep their two minutes to back" with scenarios {
   })
 }
 
-// Expects ann to hear nothing until `time`, and within a second of it that bob has run out of time.
-fn expect_bob_to_run_out_at(time: MonotonicTime) -> Text {
-  wait_until(time - 20ms)
-  expect write_bytes("ann", "", 10ms).bytes().is_empty()
-  heard = write_bytes("ann", "", 1020ms).bytes().utf8_lossy()
-  expect heard.starts_with("bob has run out of time.\n")
-  heard
-}
-
-// Has ann discard, and returns the time at which bob's turn began.
-fn hand_over_to_bob() -> MonotonicTime {
-  began = Clock.monotonic()
-  expect send("ann", "discard 1\n").ends_with("ann discards.\nWaiting for bob to play.\n")
-  began
-}
-
-const now_away = """
-  Your turns will be passed until you type something.
-  Then you'll have just 30 seconds, until you next back or move.
-
-  """
-
 test "a racer who comes back in those ten seconds has 30 from the deal" with scenarios {
   with_server(() => {
     dealt_at = deal_while_bob_is_away()
@@ -468,39 +247,6 @@ test "a racer who comes back by starting a race has 30 seconds to back" with sce
     wait_until(dealt_at + 110s)
     expect send("ann", "back red gold\n").starts_with("ann has backed two ants.\n")
   })
-}
-
-type FirstMiss = bet | turn
-
-// Begins a race in which bob misses twice in a row, though he sends `chatter` before each miss. He
-// ends up away, at ann's turn. Returns the time at which the race first waited for him in vain.
-fn race_until_bob_is_away(first_miss: FirstMiss = :bet, chatter: Str = "") -> MonotonicTime {
-  _ = send("ann", "join ann\n")
-  _ = send("bob", "join bob\n")
-  var since = Clock.monotonic()
-  _ = send("ann", "start\nback red gold\n")
-  if first_miss == :turn {
-    _ = send("bob", "back red gold\n")
-    since = hand_over_to_bob()
-  }
-
-  wait_until(since + 100s)
-  _ = send("bob", chatter)
-  _ = expect_bob_to_run_out_at(since + 2m)
-
-  began = hand_over_to_bob()
-  wait_until(since + 200s)
-  expect not send("bob", chatter).contains("will be passed")
-  _ = expect_bob_to_run_out_at(began + 2m)
-  expect receive("bob").starts_with("bob has run out of time.\n{now_away}bob discards.\n")
-  since
-}
-
-// Leaves two players between races. Bob is away, and ann has no misses.
-fn finish_race_without_bob() {
-  _ = race_until_bob_is_away()
-  _ = discard_in_turn(["ann"])
-  expect receive("bob").ends_with("Type start to race again.\n")
 }
 
 const both_are_paid = "and wins 8.\nSugar so far: ann 8, bob 8. Type start to race again.\n"
@@ -885,8 +631,6 @@ test "a flood of joins costs a racer neither her seat nor her sugar" with scenar
       .ends_with("Sugar so far: ann 16. Type start to race again.\n")
   })
 }
-
-const name_taken = "! That name is taken in this room. Try another.\n"
 
 const bot_time = 3s  // the longest that a bot may take to back or move
 
