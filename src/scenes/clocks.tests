@@ -154,6 +154,22 @@ test "a racer who comes back and is only refused is away again in 30 seconds" wi
   })
 }
 
+test "asking for help, or being refused, wins a racer who was away only 30 seconds a turn"
+    with scenarios {
+  with_server(() => {
+    line = each(Text("help"), "exact", "bot", "dismiss bot1", "x".repeat(300))
+    _ = race_until_bob_is_away()
+    for _ in 0..2 {
+      _ = send("bob", "{line}\n")
+      began = hand_over_to_bob()
+      wait_until(began + 20s)
+      _ = send("bob", "{line}\n")
+      _ = expect_bob_to_run_out_at(began + 30s)
+      expect receive("bob").starts_with("bob has run out of time.\n{now_away}")
+    }
+  })
+}
+
 // Being away at a deal
 
 test "a racer who's away at the deal holds it up for ten seconds" with scenarios {

@@ -17,6 +17,25 @@ test "a seated player keeps their seat after a long line or bad bytes" with scen
   })
 }
 
+test "a seated player's line may have 256 bytes, and join or a quit with more words is unknown"
+    with scenarios {
+  with_server(() => {
+    for name in ["ann", "bob"] { _ = send(name, "join {name}\n") }
+    _ = receive("ann")
+    for size in [4, 256] {
+      expect send("ann", "{"look".pad_end(size)}\n")
+        == "Here now: ann, bob. No race is on. Type start to deal one.\n"
+    }
+
+    expect send("ann", "{"look".pad_end(257)}\n") == "! That line is too long.\n"
+    for line in ["join ann attic", "quit now"] {
+      expect send("ann", "{line}\n") == "! I don't know that command. Type help for a list.\n"
+    }
+
+    expect receive("bob") == ""
+  })
+}
+
 test "a player who has pasted too much still hears that it's their turn" with scenarios {
   with_server(() => {
     begin_race()

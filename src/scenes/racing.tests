@@ -1,8 +1,18 @@
-// Whole races, and what each connection hears of them.
+// Whole races, what each connection hears of them, and racers who leave.
 import tasks
 import server/scenarios { close }
 import ../main { with_server }
-import ./helpers { begin_race, discard_in_turn, receive, send }
+import ./helpers { begin_race, discard_in_turn, name_taken, receive, send }
+
+// Ann goes first and backs red and gold. She and bob discard until only his last card is left.
+fn race_to_the_last_card() {
+  _ = send("ann", "join ann\n")
+  _ = send("bob", "join bob\nstart\nback green blue\n")
+  _ = send("ann", "back red gold\n")
+  _ = discard_in_turn(["ann", "bob"], end_turn: 77)
+}
+
+// From the deal to the results
 
 test "a race is played to its end over the network" with scenarios {
   with_server(() => {
@@ -25,6 +35,22 @@ test "a race is played to its end over the network" with scenarios {
   })
 }
 
+test "at the last turn, one racer has no cards, and the other has just one" with scenarios {
+  with_server(() => {
+    race_to_the_last_card()
+    expect send("ann", "look\n").lines().last_items(4) == [
+      "1 card left to play.",
+      "Waiting for bob to play.",
+      "You back red and gold.",
+      "Your cards: none",
+    ]
+    expect send("ann", "discard 1\n") == "! It isn't your turn.\n"
+    expect send("bob", "discard 2\n") == "! You have no card for that move.\n"
+    expect send("bob", "discard 1\n")
+      .ends_with("Sugar so far: ann 8, bob 8. Type start to race again.\n")
+  })
+}
+
 test "players who start and back at once get one race" with scenarios {
   with_server(() => {
     for i in 0..3 { _ = send("p{i}", "join p{i}\n") }
@@ -36,6 +62,8 @@ test "players who start and back at once get one race" with scenarios {
     expect heard.count(text => text.contains("! A race is already on.")) == 2
   })
 }
+
+// Who hears what
 
 test "a player's cards and bet only go down their own connection" with scenarios {
   with_server(() => {
@@ -75,6 +103,28 @@ test "of three who ask for the cards at once, only the one who discarded sees wh
   })
 }
 
+test "just after a deal, a watcher's exact gives each ant and each pin" with scenarios {
+  with_server(() => {
+    _ = send("ann", "join ann\n")
+    _ = send("bob", "join bob\nstart\n")
+    _ = send("cy", "join cy\n")
+    expect send("cy", "exact\n") == """
+      red is at 4, on rubber 4
+      gold is at 4, on rubber 4
+      green is at 4, on rubber 4
+      blue is at 4, on rubber 4
+      black is at 4, on rubber 4
+      pin 0 holds rubber 0
+      pin 20 holds rubber 20
+      pin 40 holds rubber 40
+      pin 60 holds rubber 60
+
+      """
+  })
+}
+
+// Leaving
+
 test "a dropped connection passes its turns" with scenarios {
   with_server(() => {
     begin_race()
@@ -96,5 +146,26 @@ test "the results say that a racer who has left wins nothing" with scenarios {
       Sugar so far: ann 8. Type start to race again.
 
       """)
+  })
+}
+
+test "a racer who quits can have their name back after the race, but not their sugar"
+    with scenarios {
+  with_server(() => {
+    race_to_the_last_card()
+    _ = send("bob", "discard 1\n")
+    _ = send("ann", "start\nback red gold\n")
+    _ = send("bob", "back green blue\nquit\n")
+    _ = receive("new")
+    expect send("new", "join bob\n") == name_taken
+    heard = discard_in_turn(["ann"])[0]
+    expect heard.count("ann discards.\n") == 39
+    expect heard.ends_with("Sugar so far: ann 16. Type start to race again.\n")
+
+    expect send("new", "join bob\n").starts_with("bob joins. Here now: ann, bob.\n")
+    expect send("ann", "start\nback red gold\n").contains("A new race! Turns go ann, bob.\n")
+    _ = send("new", "back green blue\n")
+    expect discard_in_turn(["ann", "new"])
+      .all(text => text.ends_with("Sugar so far: ann 24, bob 8. Type start to race again.\n"))
   })
 }

@@ -144,6 +144,26 @@ test "a silent watcher hears the end of a long race, and then has 30 minutes" wi
   })
 }
 
+test "a silent watcher of four racers is in the totals, and then has 30 minutes" with scenarios {
+  with_server(() => {
+    racers = ["ann", "bob", "dee", "eve"]
+    for name in racers { _ = send(name, "join {name}\n") }
+    _ = send("ann", "start\n")
+    for name in racers { _ = send(name, "back red gold\n") }
+    joined_at = Clock.monotonic()
+    _ = send("cy", "join cy\n")
+    _ = discard_in_turn(racers, 30s)
+    ended_at = Clock.monotonic()
+    expect 39m <= ended_at - joined_at <= 40m
+
+    heard = write_bytes("cy", "", 1s)
+    expect not heard.is_closed()
+    expect heard.bytes()
+      .ends_with("Sugar so far: ann 8, bob 8, dee 8, eve 8, cy 0. Type start to race again.\n")
+    expect_dropped_at("cy", ended_at + 30m)
+  })
+}
+
 test "whatever a watcher types and when, they have 30 minutes from that or the race's end" (
   seconds_a_turn: TurnSeconds,
   during: (Turn, Typing),
