@@ -3,6 +3,7 @@
 import shared_state { SharedState, Table, Tx, Visitor }
 import tasks
 import ./room { Message, Name, PlayerId, Room }
+import ./silence { Reprieve }
 
 const max_outbox_size = 64 << 10  // A player who falls further behind than this is disconnected.
 const output_added = tasks.Notify.new()
@@ -12,8 +13,12 @@ const tick = 500ms
 
 pub shared port Shared = SharedState<Lobby>
 
-// What a player has yet to be sent. If `is_last` is set, their connection ends after that.
-pub data Outbox { text: Text = "", is_last: Bool = false }
+// What a player's connection has yet to collect.
+pub data Outbox {
+  text: Text = "",
+  is_last: Bool = false,       // The connection ends once it has sent the text.
+  reprieve: Reprieve? = none,  // the latest that came with it
+}
 
 // Where to find a player who has joined.
 pub data Ticket { room: Name, player: PlayerId }
@@ -37,14 +42,6 @@ pub fn output_for(player: PlayerId) -> tasks.Notify { output_added.derive(player
 
 pub fn Lobby.has_output(self, player: PlayerId) -> Bool { @outboxes.at(player).text != "" }
 
-pub fn Lobby.is_watching(self, ticket: Ticket) -> Bool {
-  @rooms.at(ticket.room).is_watching(ticket.player)
-}
-
-pub fn Lobby.deals_attended(self, ticket: Ticket) -> Int {
-  @rooms.at(ticket.room).deals_attended(ticket.player)
-}
-
 pub fn Lobby.take_outbox(edit self, player: PlayerId) -> Outbox {
   replace(edit @outboxes.at_to_edit(player), Outbox {})
 }
@@ -57,9 +54,11 @@ fn Outbox.add(edit self, text: Str) {
 
 // Moves a room's messages to its players' outboxes. A bot has none.
 fn Lobby.deliver(edit self, edit tx: Tx, room_name: Str) {
-  for Message { to, text } in @rooms.at_to_edit(room_name).take_messages() {
+  for Message { to, text, reprieve } in @rooms.at_to_edit(room_name).take_messages() {
     if to.is_bot { continue }
-    @outboxes.at_to_edit(to).add(text)
+    edit outbox = @outboxes.at_to_edit(to)
+    outbox.add(text)
+    outbox.reprieve = reprieve else outbox.reprieve
     tx.wake_all(output_for(to))
   }
 }

@@ -9,6 +9,7 @@ import ./picture
 import ./race { Bet, Foul, PlayerCount, Race, max_players, min_players }
 import ./report
 import ./rope { Ant, Snag }
+import ./silence { Reprieve }
 
 part secrecy, proofs/secrecy
 
@@ -32,7 +33,7 @@ pub data PlayerId { number: Int, is_bot: Bool = false }
 // message.
 pub type Name = Text where 1 <= it.size <= 12 and it.bytes.all(b => b is 'a'..='z' | '0'..='9')
 
-pub data Message { to: PlayerId, text: Text }
+pub data Message { to: PlayerId, text: Text, reprieve: Reprieve? = none }
 
 pub table Refusal | reason: Str {
   room_full       | "That room is full. Try another: join NAME ROOM"
@@ -50,10 +51,9 @@ type Player {
   id: PlayerId,
   name: Name,
   sugar: Int = 0,
-  misses: Int = 0,          // since they last backed or moved for themselves
-  is_away: Bool = false,    // until they type a line
-  deals_attended: Int = 0,  // those at which they weren't away
-  deals_waited: Int = 0,    // since they last had the first turn, or else since they joined
+  misses: Int = 0,        // since they last backed or moved for themselves
+  is_away: Bool = false,  // until they type a line
+  deals_waited: Int = 0,  // since they last had the first turn, or else since they joined
 }
 
 // A racer keeps their seat even if they leave the room.
@@ -82,12 +82,6 @@ fn Room.people(self) -> List<Player> { @players.filter(player => not player.id.i
 
 // Bots don't keep a room going, even in the middle of a race.
 pub fn Room.is_empty(self) -> Bool { @people().is_empty() }
-
-pub fn Room.is_watching(self, id: PlayerId) -> Bool {
-  @game is some(game) and game.seat_of(id) is none
-}
-
-pub fn Room.deals_attended(self, id: PlayerId) -> Int { @player(id).deals_attended }
 
 // Returns what the players have been told since the last call, in order.
 pub fn Room.take_messages(edit self) -> List<Message> { replace(edit @unsent, []) }
@@ -149,7 +143,7 @@ fn Room.join_at(edit self, id: PlayerId, name: Name, now: MonotonicTime) {
     return @tell(id, "Type help for the rules, or start once everybody is here.")
   }
 
-  @tell(id, Refusal.only_watching.reason)
+  @unsent.push(Message { to: id, text: Refusal.only_watching.reason, reprieve: :began_watching })
   @look(id)
 }
 
@@ -398,11 +392,7 @@ fn Room.deal(edit self) {
   first = @players.find_max_by(player => player.deals_waited) else panic("a race has players")
   @players = List.filled_by(count, at => {
     player = @players[at]
-    Player {
-      ..player,
-      deals_attended: player.deals_attended + if player.is_away { 0 } else { 1 },
-      deals_waited: if at == first { 0 } else { player.deals_waited + 1 },
-    }
+    Player { ..player, deals_waited: if at == first { 0 } else { player.deals_waited + 1 } }
   })
 
   racers = List.filled_by(count, seat => {
@@ -416,6 +406,7 @@ fn Room.deal(edit self) {
   @unsent.append(List.filled_by(count, seat => Message {
     to: game.racers[seat].id,
     text: game.secrets(seat),
+    reprieve: if @is_playing(game.racers[seat].id) { :dealt_in } else { none },
   }))
 
   @game = game
@@ -490,7 +481,13 @@ fn Room.move_on_at(edit self, now: MonotonicTime) {
     }
     :over => {
       is_here = game.racers.map(racer => @is_here(racer.id))
-      @tell_everyone(report.results(game.race, game.names(), is_here))
+      text = report.results(game.race, game.names(), is_here)
+      @unsent.append(@players.map(player => Message {
+        to: player.id,
+        text,
+        reprieve: if game.seat_of(player.id) is none { :finished_watching } else { none },
+      }))
+
       @pay_out()
     }
   }

@@ -841,7 +841,7 @@ test "whatever people do with bots, they keep their seats and sugar, and bots ke
     if not room.is_here(id) { ids[person] = PlayerId { number: id.number + 6 } }
     expect before.all(player => room.is_here(player.id) or (player.id == id and event == :go))
     if not was_racing and room.game is not none {
-      expect before.all(player => not room.is_watching(player.id))
+      expect before.all(player => room.current().seat_of(player.id) is not none)
       expect room.players.size == room.current().racers.size
     }
 

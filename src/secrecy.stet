@@ -37,7 +37,9 @@ spec fn has_same_discards(viewer: PlayerId, a: Room, b: Room) -> Bool {
 
 spec fn is_told_the_same(viewer: PlayerId, a: [Message], b: [Message]) -> Bool {
   a.size == b.size and every at in 0..a.size {
-    a[at].to == b[at].to and (a[at].to != viewer or a[at].text == b[at].text)
+    a[at].to == b[at].to
+      and a[at].reprieve == b[at].reprieve
+      and (a[at].to != viewer or a[at].text == b[at].text)
   }
 }
 

@@ -6,6 +6,7 @@ import server/listener
 import ./commands
 import ./lobby { Shared, Ticket }
 import ./room { Name, PlayerId }
+import ./silence
 
 const max_line_size = 256
 
@@ -13,7 +14,7 @@ pub const options: listener.Options = listener.Options {
   max_connections: 2_000,
   files_per_connection: 0,
   memory_per_connection: 160 << 10,  // a full outbox, and another that's being sent
-  idle_timeout: 30m,
+  idle_timeout: silence.limit,
   shutdown_timeout: 4s,
   limits: tasks.Limits { cpu: :per_slice(10s), memory: 4 << 20 },
 }
@@ -33,82 +34,49 @@ pub fn handle_connection(edit connection: listener.Connection) {
   connection.send("Welcome to Ants on Elastic!\n{how_to_join}")
   seated = join_room(edit connection) else return connection.send(goodbye)
   player = seated.ticket.player
-  var is_line_refused = false  // The line that's arriving has been found to be too long.
-  var spared_until = MonotonicTime.distant_past()  // Silence can't end the connection before then.
-  var deals_seen = 0
+  var reader = Reader { player }
   loop {
-    (outbox, is_watching, deals) = shared_state.change(
-      Shared,
-      (state, _) => (
-        state.take_outbox(player),
-        state.is_watching(seated.ticket),
-        state.deals_attended(seated.ticket),
-      ),
-    )
-
-    // A racer's time begins again when a deal brings them around this loop, unless they're away,
-    // and a watcher's when the results do.
-    if is_watching {
-      spared_until = MonotonicTime.distant_future()
-    } else {
-      afresh = Clock.monotonic() + options.idle_timeout
-      spared_until = if deals > deals_seen { afresh } else { min(spared_until, afresh) }
-    }
-
-    deals_seen = deals
+    outbox = shared_state.change(Shared, (state, _) => state.take_outbox(player))
+    if outbox.reprieve is some(reprieve) { reader.timer.grant(reprieve) }
     connection.send(outbox.text)
     if outbox.is_last { return }
 
-    connection.mark_idle()
-    line = next_line(edit connection, player, spared_until) catch :too_long {
-      // A slip of the clipboard shouldn't cost a player their seat. Drop just what has arrived,
-      // since `skip_line` would hold up their outbox until the rest did.
-      if not is_line_refused { connection.send("! That line is too long.\n") }
-      is_line_refused = true
-      connection.skip(connection.buffered().find_or_end('\n'))
-      continue
-    } else continue
-
-    // The room hears a refused line as a blank one, which still shows that its player is there.
-    text = if is_line_refused { "" } else { as_text(line) }
-    is_line_refused = false
-    if text.trim() == "quit" { return connection.send(goodbye) }
-    shared_state.change(Shared, (state, tx) => state.hear(edit tx, seated.ticket, text))
+    line = reader.next_line(edit connection) else continue
+    if line.trim() == "quit" { return connection.send(goodbye) }
+    shared_state.change(Shared, (state, tx) => state.hear(edit tx, seated.ticket, line))
   }
 }
 
-// Returns none if there's something to send first, or if `spared_until` comes first.
-fn next_line(
-  edit connection: listener.Connection,
+// Reads a seated player's lines.
+type Reader {
   player: PlayerId,
-  spared_until: MonotonicTime,
-) -> List<u8>? {
-  key = lobby.output_for(player)
-  if Clock.monotonic() >= spared_until {
-    connection.idle_timeout = options.idle_timeout
-    return connection.read_line_or(max_line_size, key, () => has_output(player))
-  }
-
-  // The listener's timeout counts from the last input, so it stays off until an alarm ends the
-  // wait.
-  connection.idle_timeout = forever
-  tasks.cancel_when(
-    () => connection.read_line_or(
-      max_line_size,
-      key,
-      () => has_output(player) or Clock.monotonic() >= spared_until,
-    ),
-    () => ring_alarm(spared_until, key),
-  )
+  timer: silence.Timer = silence.Timer(),
+  is_line_refused: Bool = false,  // The line that's arriving has been found to be too long.
 }
 
-fn has_output(player: PlayerId) -> Bool {
-  shared_state.read(Shared, state => state.has_output(player))
+// Returns none if it stops before a whole line has come, as it does when there's something to send.
+fn Reader.next_line(edit self, edit connection: listener.Connection) -> Text? {
+  connection.mark_idle()
+  line = @timer.read_line_or(
+    edit connection,
+    max_line_size,
+    lobby.output_for(@player),
+    () => shared_state.read(Shared, state => state.has_output(@player)),
+  ) catch :too_long {
+    @refuse_line(edit connection)
+    return none
+  } else return none
+
+  // The room hears a refused line as a blank one, which still shows that its player is there.
+  if replace(edit @is_line_refused, false) { "" } else { as_text(line) }
 }
 
-// Goes on ringing until it's canceled, since ending would cancel the read beside it.
-fn ring_alarm(time: MonotonicTime, key: tasks.Notify) {
-  while tasks.sleep(max(time - Clock.monotonic(), 1s)) is :woke { key.wake_all() }
+// A slip of the clipboard shouldn't cost a player their seat. This drops just what has arrived,
+// since `skip_line` would hold up their outbox until the rest did.
+fn Reader.refuse_line(edit self, edit connection: listener.Connection) {
+  if not @is_line_refused { connection.send("! That line is too long.\n") }
+  @is_line_refused = true
+  connection.skip(connection.buffered().find_or_end('\n'))
 }
 
 fn as_text(line: [u8]) -> Text { line.utf8_lossy().lower_ascii() }
