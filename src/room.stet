@@ -11,12 +11,7 @@ import ./report
 import ./rope { Ant, Snag }
 import ./silence { Reprieve }
 
-part secrecy, proofs/secrecy
-
-const time_to_move = 2m
-const time_after_coming_back = 30s  // until they next back or move
-const time_to_back_if_away = 10s
-const misses_until_away = 2  // in a row. After that, the race stops waiting for that player.
+part room/misses, secrecy, proofs/secrecy
 
 // So that people can follow. The lobby only looks twice a second, so a bot may take a little more.
 const bot_pause = 1s
@@ -51,8 +46,7 @@ type Player {
   id: PlayerId,
   name: Name,
   sugar: Int = 0,
-  misses: Int = 0,        // since they last backed or moved for themselves
-  is_away: Bool = false,  // until they type a line
+  attendance: Attendance = Attendance {},
   deals_waited: Int = 0,  // since they last had the first turn, or else since they joined
 }
 
@@ -87,10 +81,6 @@ pub fn Room.is_empty(self) -> Bool { @people().is_empty() }
 pub fn Room.take_messages(edit self) -> List<Message> { replace(edit @unsent, []) }
 
 fn Room.is_here(self, id: PlayerId) -> Bool { @players.any(player => player.id == id) }
-
-fn Room.is_playing(self, id: PlayerId) -> Bool {
-  @players.any(player => player.id == id and not player.is_away)
-}
 
 fn Room.tell(edit self, id: PlayerId, text: Str) {
   if @is_here(id) { @unsent.push(Message { to: id, text }) }
@@ -189,12 +179,9 @@ pub fn Room.leave(edit self, id: PlayerId) {
   }
 }
 
-// A racer who's away is only ever waited for to back, since their turns are passed at once.
 fn Room.time_allowed(self, seat: Int) -> Duration {
   id = @current().racers[seat].id
-  if id.is_bot { return bot_pause }
-  if not @is_playing(id) { return time_to_back_if_away }
-  if @player(id).misses < misses_until_away { time_to_move } else { time_after_coming_back }
+  if id.is_bot { bot_pause } else { @player(id).attendance.time_allowed() }
 }
 
 pub fn Room.is_overdue(self) -> Bool {
@@ -244,22 +231,6 @@ fn Game.bot_command(self, seat: Int, shuffled_ants: [Ant]) -> Command {
   :play(bot.choose_move(@race.rope, hand, bet))
 }
 
-// Acts for the racer whose time runs out first.
-fn Room.time_out(edit self) {
-  seat = @first_due()
-  Racer { id, name } = copy @current().racers[seat]
-  @player(id).misses += 1
-  @tell_everyone("{name} has run out of time.")
-  if @player(id).misses >= misses_until_away {
-    @player(id).is_away = true
-    @tell(id, "Your turns will be passed until you type something.")
-    @tell(id, "Then you'll have just 30 seconds, until you next back or move.")
-  }
-
-  @stand_in(seat)
-  @move_on()
-}
-
 // Acts on a line that a player typed, or tells them alone why not.
 pub fn Room.hear(edit self, id: PlayerId, line: Str) {
   // Nothing but `answer` acts on a command, so what's proved of that holds for the line.
@@ -279,7 +250,7 @@ pub fn Room.hear(edit self, id: PlayerId, line: Str) {
     Room.answer called
   }
 
-  @player(id).is_away = false
+  @player(id).attendance.note_line()
   if line.is_blank() { return }
   command = commands.parse(line) else return @tell(id, "! {commands.usage(line)}")
   @answer(id, command)
@@ -337,15 +308,19 @@ fn Room.obey(edit self, id: PlayerId, command: Command) {
     :start => @start()
     :back(bet) => {
       @back(@seat_of(id), bet)
-      @player(id).misses = 0
-      @move_on()
+      @finish_own_act(id)
     }
     :play(move) => {
       @play(@seat_of(id), move)
-      @player(id).misses = 0
-      @move_on()
+      @finish_own_act(id)
     }
   }
+}
+
+// Follows a bet or move that a racer made, rather than one that was made for them.
+fn Room.finish_own_act(edit self, id: PlayerId) {
+  @player(id).attendance.note_bet_or_move()
+  @move_on()
 }
 
 fn Room.seat_of(self, id: PlayerId) -> Int {
@@ -406,7 +381,7 @@ fn Room.deal(edit self) {
   @unsent.append(List.filled_by(count, seat => Message {
     to: game.racers[seat].id,
     text: game.secrets(seat),
-    reprieve: if @is_playing(game.racers[seat].id) { :dealt_in } else { none },
+    reprieve: if @has_left_or_is_away(game.racers[seat].id) { none } else { :dealt_in },
   }))
 
   @game = game
@@ -438,7 +413,7 @@ fn Room.pass(edit self, seat: Int) {
 // Passes the turn if its racer has left or is away, and says whether it did.
 fn Room.pass_if_absent(edit self) -> Bool {
   :turn(seat) = (@game else return false).race.phase() else return false
-  if @is_playing(@current().racers[seat].id) { return false }
+  if not @has_left_or_is_away(@current().racers[seat].id) { return false }
   @pass(seat)
   true
 }

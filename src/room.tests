@@ -512,7 +512,7 @@ test "whatever players do, only a turn's beginning gives anybody more time" (
       game.race.phase() != before.race.phase() or game.race.cards_left() < before.race.cards_left()
     expect game.waiting_since == if is_new_turn { Clock.monotonic() } else { before.waiting_since }
     for seat in game.race.awaited_seats() {
-      misses = room.player(game.racers[seat].id).misses
+      misses = room.player(game.racers[seat].id).attendance.misses
       expect room.time_allowed(seat) == if misses < 2 { 2m } else { 30s }
     }
   }
@@ -538,8 +538,7 @@ test "whoever is away, and whenever they type, each racer gets just their own ti
   room.hear(ann, "start")
   for seat, id in ids {
     if not habits[seat].is_away { continue }
-    room.player(id).misses = misses_until_away
-    room.player(id).is_away = true
+    room.player(id).attendance = Attendance { misses: misses_until_away, is_away: true }
   }
 
   for second in 1..=125 {
@@ -850,7 +849,8 @@ test "whatever people do with bots, they keep their seats and sugar, and bots ke
     won.retain((known, _) => room.is_here(known))
     for player in room.players {
       won.get_or_insert(player.id, 0) += announced_win(text_for(messages, player.id), player.name)
-      expect player.sugar == won[player.id] and (player.misses == 0 or not player.id.is_bot)
+      expect player.sugar == won[player.id]
+        and (player.attendance.misses == 0 or not player.id.is_bot)
     }
   }
 

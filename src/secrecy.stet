@@ -260,9 +260,12 @@ spec fn accepts(room: Room, id: PlayerId, move: Move) -> Bool {
 // Nothing has changed, except that the sender isn't away and `replies` have been added.
 spec fn has_only_heard(room: Room, before: Room, sender: PlayerId, replies: [Message]) -> Bool {
   before.players.find_where(player => player.id == sender) is some(at)
-    and room.players
-      == before.players.with_item_at(at, Player { ..before.players[at], is_away: false })
+    and room.players == before.players.with_item_at(at, not_away(before.players[at]))
     and identical(room.game, before.game)
     and identical(room.joins, before.joins)
     and room.unsent == before.unsent + replies
+}
+
+spec fn not_away(player: Player) -> Player {
+  Player { ..player, attendance: Attendance { ..player.attendance, is_away: false } }
 }
