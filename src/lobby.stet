@@ -2,7 +2,7 @@
 // a draft, so if it fails or panics, the state stays as it was and the other connections carry on.
 import shared_state { SharedState, Table, Tx, Visitor }
 import tasks
-import ./room { Message, Name, PlayerId, Room }
+import ./room { ConnectionId, Message, Name, Room }
 import ./silence { Reprieve }
 
 const max_outbox_size = 64 << 10  // A player who falls further behind than this is disconnected.
@@ -21,12 +21,12 @@ pub data Outbox {
 }
 
 // Where to find a player who has joined.
-pub data Ticket { room: Name, player: PlayerId }
+pub data Ticket { room: Name, connection: ConnectionId }
 
 // A room lasts only while a person is in it, so the limit on connections limits both tables.
 pub type Lobby {
   rooms: Table<Text, Room> = Table(),
-  outboxes: Table<PlayerId, Outbox> = Table(),
+  outboxes: Table<ConnectionId, Outbox> = Table(),
   players_joined: Int = 0,
 }
 
@@ -38,12 +38,14 @@ fn Lobby.visit_tables(edit self, edit visitor: Visitor) {
 pub fn new() -> SharedState<Lobby> { shared_state.new(Lobby {}, Lobby.visit_tables) }
 
 // Woken whenever something is added to the player's outbox.
-pub fn output_for(player: PlayerId) -> tasks.Notify { output_added.derive(player.number) }
+pub fn output_for(connection: ConnectionId) -> tasks.Notify { output_added.derive(connection) }
 
-pub fn Lobby.has_output(self, player: PlayerId) -> Bool { @outboxes.at(player).text != "" }
+pub fn Lobby.has_output(self, connection: ConnectionId) -> Bool {
+  @outboxes.at(connection).text != ""
+}
 
-pub fn Lobby.take_outbox(edit self, player: PlayerId) -> Outbox {
-  replace(edit @outboxes.at_to_edit(player), Outbox {})
+pub fn Lobby.take_outbox(edit self, connection: ConnectionId) -> Outbox {
+  replace(edit @outboxes.at_to_edit(connection), Outbox {})
 }
 
 fn Outbox.add(edit self, text: Str) {
@@ -55,32 +57,32 @@ fn Outbox.add(edit self, text: Str) {
 // Moves a room's messages to its players' outboxes. A bot has none.
 fn Lobby.deliver(edit self, edit tx: Tx, room_name: Str) {
   for Message { to, text, reprieve } in @rooms.at_to_edit(room_name).take_messages() {
-    if to.is_bot { continue }
-    edit outbox = @outboxes.at_to_edit(to)
+    :person(connection) = to else continue
+    edit outbox = @outboxes.at_to_edit(connection)
     outbox.add(text)
     outbox.reprieve = reprieve else outbox.reprieve
-    tx.wake_all(output_for(to))
+    tx.wake_all(output_for(connection))
   }
 }
 
 pub fn Lobby.join(edit self, edit tx: Tx, room_name: Name, name: Name) -> Ticket {
   @players_joined += 1
-  player = PlayerId { number: @players_joined }
-  @rooms.get_or_insert(room_name, Room()).join(player, name)
-  @outboxes.put(player, Outbox {})
+  connection = @players_joined
+  @rooms.get_or_insert(room_name, Room()).join(:person(connection), name)
+  @outboxes.put(connection, Outbox {})
   @deliver(edit tx, room_name)
-  Ticket { room: room_name, player }
+  Ticket { room: room_name, connection }
 }
 
 pub fn Lobby.hear(edit self, edit tx: Tx, ticket: Ticket, line: Str) {
-  @rooms.at_to_edit(ticket.room).hear(ticket.player, line)
+  @rooms.at_to_edit(ticket.room).hear(:person(ticket.connection), line)
   @deliver(edit tx, ticket.room)
 }
 
 pub fn Lobby.leave(edit self, edit tx: Tx, ticket: Ticket) {
-  @rooms.at_to_edit(ticket.room).leave(ticket.player)
+  @rooms.at_to_edit(ticket.room).leave(:person(ticket.connection))
   @deliver(edit tx, ticket.room)
-  @outboxes.remove(ticket.player)
+  @outboxes.remove(ticket.connection)
   if @rooms.at(ticket.room).is_empty() { @rooms.remove(ticket.room) }
 }
 

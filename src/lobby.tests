@@ -38,7 +38,7 @@ test "each room gets a deal of its own" {
     ann = lobby.join(edit tx, room_name, "ann")
     bob = lobby.join(edit tx, room_name, "bob")
     lobby.hear(edit tx, ann, "start")
-    hands.add(lobby.take_outbox(ann.player).text.cut_text("Your cards:").1 else "")
+    hands.add(lobby.take_outbox(ann.connection).text.cut_text("Your cards:").1 else "")
     for ticket in [ann, bob] { lobby.leave(edit tx, ticket) }
   }
 
@@ -53,8 +53,8 @@ test "nobody who joins later inherits the seat, or the secrets, of someone who l
   lobby.leave(edit tx, each(ann, bob))
   cy = lobby.join(edit tx, "attic", "cy")
   lobby.hear(edit tx, cy, "discard 1")
-  said = lobby.take_outbox(cy.player).text
-  expect cy.player != ann.player and cy.player != bob.player
+  said = lobby.take_outbox(cy.connection).text
+  expect cy.connection != ann.connection and cy.connection != bob.connection
   expect said.contains("! You're watching") and not said.contains("Your cards")
 }
 
@@ -99,7 +99,7 @@ test "whatever strangers do over and over, a slow reader can keep up with it" (
       for (who, deed) in routine { lobby.act(edit tx, edit inside, who, deed) }
     }
 
-    outbox = lobby.take_outbox(ann.player)
+    outbox = lobby.take_outbox(ann.connection)
     expect not outbox.is_last and outbox.text.size <= slow_reader_bytes
   }
 }
@@ -126,7 +126,7 @@ test "nor can a stranger outrun a slow reader with bots" (routine: [Order; 6]) {
       }
     }
 
-    outbox = lobby.take_outbox(ann.player)
+    outbox = lobby.take_outbox(ann.connection)
     expect not outbox.is_last and outbox.text.size <= slow_reader_bytes
   }
 }

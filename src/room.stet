@@ -15,14 +15,17 @@ part room/misses, secrecy, proofs/secrecy
 
 // So that people can follow. The lobby only looks twice a second, so a bot may take a little more.
 const bot_pause = 1s
-const bot_names: List<Name> = ["bot1", "bot2", "bot3", "bot4"]
 
 // Everybody hears of each join, so a flood of them would fill a slow reader's outbox.
 const join_limit = WindowLimit { n: 10, per: 10s }
 
-// Identifies one connection. It's never used again, so nobody inherits the seat of one who left.
-// Or else it gives a bot's place in `bot_names`, which is safe to reuse since no bot leaves a race.
-pub data PlayerId { number: Int, is_bot: Bool = false }
+// A connection's number is never used again, so nobody inherits the seat of one who left.
+pub type ConnectionId = Int
+
+// Each case is a bot's name. It's safe to use again, since no bot leaves a race.
+pub type BotId = bot1 | bot2 | bot3 | bot4
+
+pub type PlayerId = person(ConnectionId) | bot(BotId)
 
 // The name of a player or a room. Others see it, so it can't hold anything that looks like a
 // message.
@@ -72,7 +75,7 @@ pub type Room {
 
 pub fn Room.new() -> Room { Room {} }
 
-fn Room.people(self) -> List<Player> { @players.filter(player => not player.id.is_bot) }
+fn Room.people(self) -> List<Player> { @players.filter(player => player.id is :person(_)) }
 
 // Bots don't keep a room going, even in the middle of a race.
 pub fn Room.is_empty(self) -> Bool { @people().is_empty() }
@@ -121,9 +124,9 @@ fn Room.join_at(edit self, id: PlayerId, name: Name, now: MonotonicTime) {
   claim if fails { @players == old @players and @unsent == old @unsent }
 
   // Bots never fill a room.
-  claim if fails :room_full { (old @players).count(player => not player.id.is_bot) >= 5 }
+  claim if fails :room_full { (old @players).count(player => player.id is :person(_)) >= 5 }
 
-  if bot_names.has(name) { fail Refusal.name_taken }
+  if BotId.from_name(name) is not none { fail Refusal.name_taken }
   if @people().size >= max_players { fail Refusal.room_full }
   is_racing = @game is some(game) and game.racers.any(racer => racer.name == name)
   if is_racing or @players.any(player => player.name == name) { fail Refusal.name_taken }
@@ -146,18 +149,16 @@ fn Room.admit(edit self, id: PlayerId, name: Name, now: MonotonicTime) {
   @tell_everyone("{name} joins. {@roll_call()}")
 }
 
-fn bot_id(number: Int) -> PlayerId { PlayerId { number, is_bot: true } }
-
 fn Room.add_bot(edit self) {
   if @game is not none { fail Refusal.race_is_on }
   if @players.size >= max_players { fail Refusal.no_seat_for_bot }
-  free = bot_names.find_where(name => @players.all(player => player.name != name))
+  free = BotId.all.first_where(candidate => not @is_here(:bot(candidate)))
     else panic("a person has one of the seats, so there's a name for each of the others")
-  @admit(bot_id(free), bot_names[free], Clock.monotonic())
+  @admit(:bot(free), Name(free.name), Clock.monotonic())
 }
 
 fn Room.dismiss(edit self, name: Str) {
-  id = bot_id(bot_names.find_where(known => known == name) else fail Refusal.no_such_bot)
+  id = PlayerId.bot(BotId.from_name(name) else fail Refusal.no_such_bot)
   if not @is_here(id) { fail Refusal.no_such_bot }
   if @game is not none { fail Refusal.race_is_on }
   @remove(id)
@@ -181,7 +182,7 @@ pub fn Room.leave(edit self, id: PlayerId) {
 
 fn Room.time_allowed(self, seat: Int) -> Duration {
   id = @current().racers[seat].id
-  if id.is_bot { bot_pause } else { @player(id).attendance.time_allowed() }
+  if id is :bot(_) { bot_pause } else { @player(id).attendance.time_allowed() }
 }
 
 pub fn Room.is_overdue(self) -> Bool {
@@ -194,7 +195,7 @@ pub fn Room.is_overdue(self) -> Bool {
 pub fn Room.hurry(edit self) {
   while @is_overdue() {
     seat = @first_due()
-    if @current().racers[seat].id.is_bot { @prompt_bot(seat) } else { @time_out() }
+    if @current().racers[seat].id is :bot(_) { @prompt_bot(seat) } else { @time_out() }
   }
 }
 
@@ -280,7 +281,8 @@ fn Room.answer(edit self, id: PlayerId, command: Command) {
 // Every person is still in the room, with the same sugar.
 spec fn keeps_people(before: [Player], after: [Player]) -> Bool {
   every player in before {
-    player.id.is_bot or any kept in after { kept.id == player.id and kept.sugar == player.sugar }
+    player.id is :bot(_)
+      or any kept in after { kept.id == player.id and kept.sugar == player.sugar }
   }
 }
 
@@ -351,8 +353,8 @@ fn Room.start(edit self) {
 fn Room.make_way_for_people(edit self) {
   claim keeps_people(old @players, @players)
 
-  for number in reverse 0..bot_names.size {
-    if @players.size > max_players and @is_here(bot_id(number)) { @remove(bot_id(number)) }
+  for leaver in reverse BotId.all {
+    if @players.size > max_players and @is_here(:bot(leaver)) { @remove(:bot(leaver)) }
   }
 }
 

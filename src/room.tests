@@ -14,9 +14,14 @@ with Random = SeededLuck { rng: random.new(1) }
 
 fn reseed(seed: Int) { Random.rng = random.new(seed) }
 
-const ann = PlayerId { number: 1 }
-const bob = PlayerId { number: 2 }
-const cy = PlayerId { number: 3 }
+const ann = PlayerId.person(1)
+const bob = PlayerId.person(2)
+const cy = PlayerId.person(3)
+
+fn PlayerId.connection(self) -> ConnectionId {
+  :person(connection) = self else panic("a bot has no connection")
+  connection
+}
 
 fn text_for(messages: [Message], id: PlayerId) -> Text {
   messages.filter(message => message.to == id).map(message => message.text).join("\n")
@@ -181,8 +186,8 @@ test "somebody who joins afresh for each race doesn't take the first turn" {
   var room = room_for_two()
   for first in [ann, bob] { expect room.race_through()[0] == first }
   for round in 0..4 {
-    id = if rejoiner == :is_a_bot { bot1 } else { PlayerId { number: 3 + round } }
-    if id.is_bot { room.hear(ann, "bot") } else { room.join(id, "cy") }
+    id = if rejoiner == :is_a_bot { bot1 } else { PlayerId.person(3 + round) }
+    if id is :bot(_) { room.hear(ann, "bot") } else { room.join(id, "cy") }
     expect room.begin_race() == if round % 2 == 0 { [ann, bob, id] } else { [bob, id, ann] }
     if rejoiner == :quits_in_the_race { room.leave(id) }
     room.finish_race()
@@ -213,7 +218,7 @@ type Visit = arrive | depart(u8) | add_bot | dismiss(u8) | race
 fn Room.visit(edit self, visit: Visit, newcomer: PlayerId) -> Bool {
   _ = tasks.sleep(2s)  // so that the room is never too busy
   if visit is :arrive {
-    @join(newcomer, Name("p{newcomer.number}")) catch :room_full {}
+    @join(newcomer, Name("p{newcomer.connection()}")) catch :room_full {}
     return false
   }
 
@@ -241,7 +246,7 @@ test "whoever comes and goes, the first turn goes to whoever has waited longest 
   var room = room_for_two()
   var arrivals: List<PlayerId> = [ann, bob], queue: List<PlayerId> = [ann, bob]
   for at, visit in visits {
-    is_dealt = room.visit(visit, PlayerId { number: 3 + at })
+    is_dealt = room.visit(visit, PlayerId.person(3 + at))
     arrivals.retain(id => room.is_here(id))
     queue.retain(id => room.is_here(id))
     for player in room.players {
@@ -266,7 +271,7 @@ test "whatever others do over and over, a player who stays goes first in any fiv
   var room = room_for_two(), races_since_first = Map<PlayerId, Int>(), visits = opening.list()
   for _ in 0..8 { visits.extend(routine.list() + [Visit.race]) }
   for at, visit in visits {
-    is_dealt = room.visit(visit, PlayerId { number: 3 + at })
+    is_dealt = room.visit(visit, PlayerId.person(3 + at))
     races_since_first.retain((id, _) => room.is_here(id))
     if not is_dealt { continue }
     for player in room.players { races_since_first.increment(player.id) }
@@ -297,12 +302,12 @@ test "a join is refused as busy just when ten have got in within ten seconds" (g
 test "a room that's both full and busy says that it's full" {
   var room = Room()
   for number in 1..=10 {
-    room.join(PlayerId { number }, Name("p{number}"))
-    if number <= 5 { room.leave(PlayerId { number }) }
+    room.join(PlayerId.person(number), Name("p{number}"))
+    if number <= 5 { room.leave(PlayerId.person(number)) }
   }
 
   expect room.join(ann, "ann") fails :room_full
-  room.leave(PlayerId { number: 10 })
+  room.leave(PlayerId.person(10))
   expect room.join(ann, "ann") fails :room_busy
 }
 
@@ -372,7 +377,7 @@ fn line_for(race: Race, seat: Int, card_choice: u8, choice: u8) -> Text {
 
 fn Room.act(edit self, id: PlayerId, action: Action) {
   if not @is_here(id) {
-    @join(id, Name.of("p{id.number}") else panic("it's a name")) catch _ {}
+    @join(id, Name.of("p{id.connection()}") else panic("it's a name")) catch _ {}
     return
   }
 
@@ -404,7 +409,7 @@ test "whatever players do, a race only waits for someone who's here, and then en
   var room = room_for_two()
   _ = room.reply(ann, "start")
   for (number, action) in actions {
-    room.act(PlayerId { number }, action)
+    room.act(PlayerId.person(number), action)
     expect room.take_messages().all(message => room.is_here(message.to))
     game = room.game else continue
     expect game.race.awaited_seats().size > 0
@@ -435,7 +440,7 @@ test "whatever players do, their sugar is just what the results have announced" 
     room.act(id, action)
 
     // As in the lobby, someone who comes back has a new id.
-    if not room.is_here(id) { ids[number - 1] = PlayerId { number: id.number + 3 } }
+    if not room.is_here(id) { ids[number - 1] = PlayerId.person(id.connection() + 3) }
     messages = room.take_messages()
     for player in room.players {
       won.get_or_insert(player.id, 0) += announced_win(text_for(messages, player.id), player.name)
@@ -453,10 +458,10 @@ test "whoever leaves or is away, the results give each racer just what they're p
 ) {
   reseed(seed)
   var room = Room()
-  racers = List.filled_by(4, at => Racer { id: PlayerId { number: at + 1 }, name: Name("p{at}") })
+  racers = List.filled_by(4, at => Racer { id: PlayerId.person(at + 1), name: Name("p{at}") })
   for racer in racers { room.join(racer.id, racer.name) }
   room.hear(ann, "start")
-  watcher = PlayerId { number: 5 }
+  watcher = PlayerId.person(5)
   room.join(watcher, "watcher")
   for seat, racer in racers {
     if fates[seat] == :leaves_before_backing {
@@ -506,7 +511,7 @@ test "whatever players do, only a turn's beginning gives anybody more time" (
   for (number, action) in actions {
     before = room.game else return
     _ = tasks.sleep(1s)
-    room.act(PlayerId { number }, action)
+    room.act(PlayerId.person(number), action)
     game = room.game else return
     is_new_turn =
       game.race.phase() != before.race.phase() or game.race.cards_left() < before.race.cards_left()
@@ -625,7 +630,7 @@ test "whatever racers type, only their own bet or move clears their misses" (
     if begins_turn(said) { since = now }
     game = room.game else continue
     for seat in game.race.awaited_seats() {
-      standing = standings[game.racers[seat].id.number - 1]
+      standing = standings[game.racers[seat].id.connection() - 1]
 
       // Nobody waits over 30 seconds for a racer who has missed twice in a row.
       expect standing.misses < 2 or now - since < 30s
@@ -678,7 +683,7 @@ fn overheard(secrets: Secrets, actions: [(Who, Action)]) -> List<Message> {
   room.hear(bob, "back red blue")
   reseed(secrets.seed)
   for (number, action) in actions {
-    id = PlayerId { number }
+    id = PlayerId.person(number)
     if id == ann { room.act_hiding(secrets, action) } else { room.act(id, action) }
     if room.game is none { break }
   }
@@ -723,7 +728,7 @@ test "nor does it in a long race, in which she makes every kind of move, and the
   }
 }
 
-const bot1 = bot_id(0)
+const bot1 = PlayerId.bot(:bot1)
 
 // It's bot1's turn in a race against ann.
 fn room_with_bot_to_play(race: Race) -> Room {
@@ -795,7 +800,8 @@ type Event = come | go | add_bot | dismiss(BotNumber) | start | play | pass(Seco
 fn Room.pass_time(edit self, seconds: Int) {
   for _ in 0..seconds {
     game = copy (@game else return)
-    bots = game.race.awaited_seats().map(seat => game.racers[seat]).filter(racer => racer.id.is_bot)
+    bots =
+      game.race.awaited_seats().map(seat => game.racers[seat]).filter(racer => racer.id is :bot(_))
     _ = tasks.sleep(1s)
     told = @unsent.size
     @hurry()
@@ -808,7 +814,10 @@ fn Room.pass_time(edit self, seconds: Int) {
 fn Room.happen(edit self, id: PlayerId, event: Event) {
   if not @is_here(id) {
     is_full = @people().size == 5
-    @join(id, Name("p{id.number}")) catch refusal { expect (refusal == :room_full) == is_full }
+    @join(id, Name("p{id.connection()}")) catch refusal {
+      expect (refusal == :room_full) == is_full
+    }
+
     return
   }
 
@@ -828,7 +837,7 @@ test "whatever people do with bots, they keep their seats and sugar, and bots ke
   events: List<(Person, Event)>,
 ) {
   var room = Room(), won = Map<PlayerId, Int>()
-  var ids = List.filled_by(6, at => PlayerId { number: at + 1 })
+  var ids = List.filled_by(6, at => PlayerId.person(at + 1))
   room.join(ann, "ann")
   for _ in 0..bots { room.hear(ann, "bot") }
 
@@ -837,7 +846,7 @@ test "whatever people do with bots, they keep their seats and sugar, and bots ke
   for (person, event) in events + ending {
     (id, before, was_racing) = (ids[person], room.people(), room.game is not none)
     room.happen(id, event)
-    if not room.is_here(id) { ids[person] = PlayerId { number: id.number + 6 } }
+    if not room.is_here(id) { ids[person] = PlayerId.person(id.connection() + 6) }
     expect before.all(player => room.is_here(player.id) or (player.id == id and event == :go))
     if not was_racing and room.game is not none {
       expect before.all(player => room.current().seat_of(player.id) is not none)
@@ -845,12 +854,12 @@ test "whatever people do with bots, they keep their seats and sugar, and bots ke
     }
 
     messages = room.take_messages()
-    expect not messages.any(message => message.to.is_bot and message.text.starts_with("! "))
+    expect not messages.any(message => message.to is :bot(_) and message.text.starts_with("! "))
     won.retain((known, _) => room.is_here(known))
     for player in room.players {
       won.get_or_insert(player.id, 0) += announced_win(text_for(messages, player.id), player.name)
       expect player.sugar == won[player.id]
-        and (player.attendance.misses == 0 or not player.id.is_bot)
+        and (player.attendance.misses == 0 or player.id is :person(_))
     }
   }
 

@@ -5,7 +5,7 @@ import tasks
 import server/listener
 import ./commands
 import ./lobby { Shared, Ticket }
-import ./room { Name, PlayerId }
+import ./room { ConnectionId, Name }
 import ./silence
 
 const max_line_size = 256
@@ -33,10 +33,10 @@ fn leave(ticket: Ticket) {
 pub fn handle_connection(edit connection: listener.Connection) {
   connection.send("Welcome to Ants on Elastic!\n{how_to_join}")
   seated = join_room(edit connection) else return connection.send(goodbye)
-  player = seated.ticket.player
-  var reader = Reader { player }
+  id = seated.ticket.connection
+  var reader = Reader { id }
   loop {
-    outbox = shared_state.change(Shared, (state, _) => state.take_outbox(player))
+    outbox = shared_state.change(Shared, (state, _) => state.take_outbox(id))
     if outbox.reprieve is some(reprieve) { reader.timer.grant(reprieve) }
     connection.send(outbox.text)
     if outbox.is_last { return }
@@ -49,7 +49,7 @@ pub fn handle_connection(edit connection: listener.Connection) {
 
 // Reads a seated player's lines.
 type Reader {
-  player: PlayerId,
+  id: ConnectionId,
   timer: silence.Timer = silence.Timer(),
   is_line_refused: Bool = false,  // The line that's arriving has been found to be too long.
 }
@@ -60,8 +60,8 @@ fn Reader.next_line(edit self, edit connection: listener.Connection) -> Text? {
   line = @timer.read_line_or(
     edit connection,
     max_line_size,
-    lobby.output_for(@player),
-    () => shared_state.read(Shared, state => state.has_output(@player)),
+    lobby.output_for(@id),
+    () => shared_state.read(Shared, state => state.has_output(@id)),
   ) catch :too_long {
     @refuse_line(edit connection)
     return none

@@ -5,7 +5,6 @@ import server/scenarios { close, wait, write_bytes }
 import ../commands
 import ../lobby { Shared }
 import ../main { with_server }
-import ../room { PlayerId }
 import ../talk
 import ./helpers { begin_race, discard_in_turn, receive, send }
 
@@ -24,7 +23,7 @@ fn serve_test_lobby() -> u8 {
 
 // Has the room send ann up to this much, without her connection asking for it.
 fn pile_on_ann(bytes: Int) {
-  ann = lobby.Ticket { room: "main", player: PlayerId { number: 1 } }
+  ann = lobby.Ticket { room: "main", connection: 1 }
   for _ in 0..bytes / (commands.help().size + 1) {
     shared_state.change(Shared, (state, tx) => state.hear(edit tx, ann, "help"))
   }
