@@ -11,7 +11,7 @@ import ./report
 import ./rope { Ant, Snag }
 import ./silence { Reprieve }
 
-part room/misses, secrecy, proofs/secrecy
+part room/dealing, room/misses, secrecy, proofs/secrecy
 
 // So that people can follow. The lobby only looks twice a second, so a bot may take a little more.
 const bot_pause = 1s
@@ -340,53 +340,12 @@ fn Room.look(edit self, id: PlayerId) {
   @tell(id, lines.join("\n"))
 }
 
-fn Room.start(edit self) {
-  claim keeps_people(old @players, @players)
-
-  if @game is not none { fail Refusal.race_is_on }
-  if @players.size < min_players { fail Refusal.too_few }
-  @make_way_for_people()
-  prove identical(after_making_way(old self), self)
-  @deal()
-}
-
 fn Room.make_way_for_people(edit self) {
   claim keeps_people(old @players, @players)
 
   for leaver in reverse BotId.all {
     if @players.size > max_players and @is_here(:bot(leaver)) { @remove(:bot(leaver)) }
   }
-}
-
-fn Room.deal(edit self) {
-  claim keeps_people(old @players, @players)
-
-  count = PlayerCount.of(@players.size) else panic("a room never has more people than seats")
-  race = Race(count, luck.shuffled_deck())
-
-  // Whoever has waited longest goes first. A tie goes to the earlier in the list, since the later
-  // must have joined after the earlier began to wait.
-  first = @players.find_max_by(player => player.deals_waited) else panic("a race has players")
-  @players = List.filled_by(count, at => {
-    player = @players[at]
-    Player { ..player, deals_waited: if at == first { 0 } else { player.deals_waited + 1 } }
-  })
-
-  racers = List.filled_by(count, seat => {
-    player = @players[(first + seat) % count]
-    Racer { id: player.id, name: player.name }
-  })
-
-  @tell_everyone("A new race! Turns go {racers.map(racer => racer.name).join(", ")}.")
-  @tell_everyone("{report.board(race.rope, race.home, race.cards_left())}\n{picture.legend}")
-  game = Game { race, racers, waiting_since: Clock.monotonic() }
-  @unsent.append(List.filled_by(count, seat => Message {
-    to: game.racers[seat].id,
-    text: game.secrets(seat),
-    reprieve: if @has_left_or_is_away(game.racers[seat].id) { none } else { :dealt_in },
-  }))
-
-  @game = game
 }
 
 fn Room.back(edit self, seat: Int, bet: Bet) {
