@@ -11,19 +11,11 @@ import ./report
 import ./rope { Ant, Snag }
 import ./silence { Reprieve }
 
-part room/dealing, room/misses, secrecy, proofs/secrecy
-
-// So that people can follow. The lobby only looks twice a second, so a bot may take a little more.
-const bot_pause = 1s
-
-// Everybody hears of each join, so a flood of them would fill a slow reader's outbox.
-const join_limit = WindowLimit { n: 10, per: 10s }
+part room/joining, room/bots, room/dealing, room/clocks, room/misses
+part secrecy, proofs/secrecy
 
 // A connection's number is never used again, so nobody inherits the seat of one who left.
 pub type ConnectionId = Int
-
-// Each case is a bot's name. It's safe to use again, since no bot leaves a race.
-pub type BotId = bot1 | bot2 | bot3 | bot4
 
 pub type PlayerId = person(ConnectionId) | bot(BotId)
 
@@ -113,125 +105,6 @@ fn Game.still_to_come(self, asker: PlayerId) -> Text {
   report.still_to_come(@race.still_to_come(@seat_of(asker)))
 }
 
-fn Room.roll_call(self) -> Text {
-  "Here now: {@players.map(player => player.name).join(", ")}."
-}
-
-pub fn Room.join(edit self, id: PlayerId, name: Name) { @join_at(id, name, Clock.monotonic()) }
-
-fn Room.join_at(edit self, id: PlayerId, name: Name, now: MonotonicTime) {
-  // Nobody hears of a refused join.
-  claim if fails { @players == old @players and @unsent == old @unsent }
-
-  // Bots never fill a room.
-  claim if fails :room_full { (old @players).count(player => player.id is :person(_)) >= 5 }
-
-  if BotId.from_name(name) is not none { fail Refusal.name_taken }
-  if @people().size >= max_players { fail Refusal.room_full }
-  is_racing = @game is some(game) and game.racers.any(racer => racer.name == name)
-  if is_racing or @players.any(player => player.name == name) { fail Refusal.name_taken }
-
-  @admit(id, name, now)
-  if @game is none {
-    return @tell(id, "Type help for the rules, or start once everybody is here.")
-  }
-
-  @unsent.push(Message { to: id, text: Refusal.only_watching.reason, reprieve: :began_watching })
-  @look(id)
-}
-
-fn Room.admit(edit self, id: PlayerId, name: Name, now: MonotonicTime) {
-  // Even a refusal may tidy the window, and a refused command has to change nothing.
-  var joins = @joins
-  if joins.try_take(join_limit, now) is not :allowed { fail Refusal.room_busy }
-  @joins = joins
-  @players.push(Player { id, name })
-  @tell_everyone("{name} joins. {@roll_call()}")
-}
-
-fn Room.add_bot(edit self) {
-  if @game is not none { fail Refusal.race_is_on }
-  if @players.size >= max_players { fail Refusal.no_seat_for_bot }
-  free = BotId.all.first_where(candidate => not @is_here(:bot(candidate)))
-    else panic("a person has one of the seats, so there's a name for each of the others")
-  @admit(:bot(free), Name(free.name), Clock.monotonic())
-}
-
-fn Room.dismiss(edit self, name: Str) {
-  id = PlayerId.bot(BotId.from_name(name) else fail Refusal.no_such_bot)
-  if not @is_here(id) { fail Refusal.no_such_bot }
-  if @game is not none { fail Refusal.race_is_on }
-  @remove(id)
-}
-
-fn Room.remove(edit self, id: PlayerId) {
-  name = @player(id).name
-  @players.retain(player => player.id != id)
-  @tell_everyone("{name} leaves.")
-}
-
-pub fn Room.leave(edit self, id: PlayerId) {
-  @remove(id)
-  if @game is some(game)
-      and game.seat_of(id) is some(seat)
-      and game.race.awaited_seats().has(seat) {
-    @stand_in(seat)
-    @move_on()
-  }
-}
-
-fn Room.time_allowed(self, seat: Int) -> Duration {
-  id = @current().racers[seat].id
-  if id is :bot(_) { bot_pause } else { @player(id).attendance.time_allowed() }
-}
-
-pub fn Room.is_overdue(self) -> Bool {
-  game = @game else return false
-  waited = Clock.monotonic() - game.waiting_since
-  game.race.awaited_seats().any(seat => waited >= @time_allowed(seat))
-}
-
-// Acts for each bot whose pause is over, and each person who has run out of time.
-pub fn Room.hurry(edit self) {
-  while @is_overdue() {
-    seat = @first_due()
-    if @current().racers[seat].id is :bot(_) { @prompt_bot(seat) } else { @time_out() }
-  }
-}
-
-fn Room.first_due(self) -> Int {
-  awaited = @current().race.awaited_seats()
-  awaited.min_by(seat => @time_allowed(seat)) else panic("an overdue race awaits somebody")
-}
-
-// A bot's command goes the same way as one that a person types.
-fn Room.prompt_bot(edit self, seat: Int) {
-  // Nothing else happens, so what's proved of `bot_command` and of `answer` holds for its turn.
-  claim Room.answer.calls.size == 1
-  claim before Room.answer(room, sender, command) {
-    identical(room, old self)
-      and room.game is some(game)
-      and sender == game.racers[seat].id
-      and last luck.shuffled_ants() returned ants
-      and command == game.bot_command(seat, ants)
-  }
-
-  claim every Room.answer(room, _, _) returned _ { identical(room, self) }
-
-  command = @current().bot_command(seat, luck.shuffled_ants())
-  @answer(@current().racers[seat].id, command)
-}
-
-fn Game.bot_command(self, seat: Int, shuffled_ants: [Ant]) -> Command {
-  // The race accepts whatever a bot does when it's waited for, even where moves are too fine.
-  claim if @race.bet(seat) is none { result is :back(_) }
-  claim if @race.phase() == :turn(seat) { result is :play(move) and @race.accepts(seat, move) }
-
-  hand = @race.hand(seat)
-  bet = @race.bet(seat) else return :back(bot.choose_bet(hand, shuffled_ants))
-  :play(bot.choose_move(@race.rope, hand, bet))
-}
-
 // Acts on a line that a player typed, or tells them alone why not.
 pub fn Room.hear(edit self, id: PlayerId, line: Str) {
   // Nothing but `answer` acts on a command, so what's proved of that holds for the line.
@@ -275,14 +148,6 @@ fn Room.answer(edit self, id: PlayerId, command: Command) {
     }
 
     @tell(id, "! {reason}")
-  }
-}
-
-// Every person is still in the room, with the same sugar.
-spec fn keeps_people(before: [Player], after: [Player]) -> Bool {
-  every player in before {
-    player.id is :bot(_)
-      or any kept in after { kept.id == player.id and kept.sugar == player.sugar }
   }
 }
 
@@ -338,14 +203,6 @@ fn Room.look(edit self, id: PlayerId) {
   ]
   if game.seat_of(id) is some(seat) { lines.push(game.secrets(seat)) }
   @tell(id, lines.join("\n"))
-}
-
-fn Room.make_way_for_people(edit self) {
-  claim keeps_people(old @players, @players)
-
-  for leaver in reverse BotId.all {
-    if @players.size > max_players and @is_here(:bot(leaver)) { @remove(:bot(leaver)) }
-  }
 }
 
 fn Room.back(edit self, seat: Int, bet: Bet) {
