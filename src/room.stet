@@ -1,4 +1,5 @@
-// The players who race together, and what each of them is told.
+// The players who race together, and what each of them is told. This file has a room's state, and
+// hands each command to one of the parts in room/.
 import rate_limit { Window, WindowLimit }
 import ./bot
 import ./cards { Move }
@@ -11,7 +12,7 @@ import ./report
 import ./rope { Ant, Snag }
 import ./silence { Reprieve }
 
-part room/joining, room/bots, room/dealing, room/clocks, room/misses
+part room/joining, room/bots, room/dealing, room/turns, room/clocks, room/misses, room/paying
 part secrecy, proofs/secrecy
 
 // A connection's number is never used again, so nobody inherits the seat of one who left.
@@ -184,12 +185,6 @@ fn Room.obey(edit self, id: PlayerId, command: Command) {
   }
 }
 
-// Follows a bet or move that a racer made, rather than one that was made for them.
-fn Room.finish_own_act(edit self, id: PlayerId) {
-  @player(id).attendance.note_bet_or_move()
-  @move_on()
-}
-
 fn Room.seat_of(self, id: PlayerId) -> Int {
   game = @game else fail Refusal.no_race
   game.seat_of(id) else fail Refusal.only_watching
@@ -203,113 +198,4 @@ fn Room.look(edit self, id: PlayerId) {
   ]
   if game.seat_of(id) is some(seat) { lines.push(game.secrets(seat)) }
   @tell(id, lines.join("\n"))
-}
-
-fn Room.back(edit self, seat: Int, bet: Bet) {
-  @current().race.back(seat, bet)
-  @tell_everyone("{@current().racers[seat].name} has backed two ants.")
-}
-
-fn Room.play(edit self, seat: Int, move: Move) {
-  @current().race.play(seat, move)
-  Game { race, racers, .. } = copy @current()
-  @tell_everyone(
-    report.turn_taken(racers[seat].name, move, race.rope, race.home, race.cards_left())
-  )
-}
-
-// Acts for a racer whom the race is waiting for: it backs at random, or discards.
-fn Room.stand_in(edit self, seat: Int) {
-  if @current().race.bet(seat) is not none { return @pass(seat) }
-  @back(seat, luck.random_bet()) catch _ { panic("a racer who's waited for can always back") }
-}
-
-fn Room.pass(edit self, seat: Int) {
-  @play(seat, :discard(1)) catch _ { panic("a racer who's waited for can always discard") }
-}
-
-// Passes the turn if its racer has left or is away, and says whether it did.
-fn Room.pass_if_absent(edit self) -> Bool {
-  :turn(seat) = (@game else return false).race.phase() else return false
-  if not @has_left_or_is_away(@current().racers[seat].id) { return false }
-  @pass(seat)
-  true
-}
-
-fn Room.pass_absent(edit self) {
-  claim after_passes(old self) == self
-
-  loop {
-    invariant after_passes(self) == after_passes(old self)
-
-    spec before = self
-    has_passed = @pass_if_absent()
-    prove after_pass(before) == (self, has_passed)
-    if not has_passed { return }
-  }
-}
-
-// Goes on to the next racer who's here to play, or to the end of the race.
-fn Room.move_on(edit self) {
-  claim any now: MonotonicTime { moves_on_to(old self, now, self) }
-
-  now = Clock.monotonic()
-  @move_on_at(now)
-  prove moves_on_to(old self, now, self)
-}
-
-fn Room.move_on_at(edit self, now: MonotonicTime) {
-  @pass_absent()
-  game = copy @current()
-  match game.race.phase() {
-    :backing => {}
-    :turn(seat) => {
-      @current().waiting_since = now
-      id = game.racers[seat].id
-      (own, others) = ("{game.secrets(seat)}\nYour turn.", game.status())
-      @unsent.append(@players.map(player => Message {
-        to: player.id,
-        text: if player.id == id { own } else { others },
-      }))
-    }
-    :over => {
-      is_here = game.racers.map(racer => @is_here(racer.id))
-      text = report.results(game.race, game.names(), is_here)
-      @unsent.append(@players.map(player => Message {
-        to: player.id,
-        text,
-        reprieve: if game.seat_of(player.id) is none { :finished_watching } else { none },
-      }))
-
-      @pay_out()
-    }
-  }
-}
-
-spec fn Game.owed_to(self, id: PlayerId) -> Int {
-  seat = @seat_of(id) else return 0
-  bet = @race.bet(seat) else return 0
-  payout.share(@race, bet.first) + payout.share(@race, bet.second)
-}
-
-// This ends the game, so nobody can be paid for it again.
-fn Room.pay_out(edit self) {
-  proved require @game is some(game) and game.race.phase() == :over
-  claim @game is none and @players.size == old @players.size
-
-  // Each player gets the shares of their own two ants, and a watcher gets nothing.
-  claim old @game is some(game) and every at, player in old @players {
-    @players[at].id == player.id and @players[at].sugar == player.sugar + game.owed_to(player.id)
-  }
-
-  game = @game.take() else panic("a race has just ended")
-  for edit player in @players {
-    seat = game.seat_of(player.id) else continue
-    bet = game.race.bet(seat) else panic("a race only begins once everybody has backed")
-    player.sugar += payout.winnings(game.race, bet)
-  }
-
-  richest_first = @players.sorted_by(player => -player.sugar)
-  totals = richest_first.map(player => "{player.name} {player.sugar}").join(", ")
-  @tell_everyone("Sugar so far: {totals}. Type start to race again.")
 }

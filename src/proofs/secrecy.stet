@@ -1,3 +1,9 @@
+// Lemmas for secrecy.stet, which compare what one of Room's methods does to two rooms.
+//
+// A claim can't call a method that edits, so each `after_…` function returns the room that a method
+// would leave. The four that call a method are plain `fn`s, although only proofs use them. Those
+// methods may panic, and a proof may assume that a plain function returns, but not that a call
+// which edits inside a `spec fn` does.
 part of room
 
 // `Room.move_on` loops, so it claims what it does in these terms, and lemmas compare two runs.
