@@ -14,6 +14,9 @@ with Random = SeededLuck { rng: random.new(1) }
 
 fn reseed(seed: Int) { Random.rng = random.new(seed) }
 
+// As many as one of two racers gets.
+fn random_cards() -> List<cards.Card> { luck.shuffled_deck()[..rigged.cards_each].list() }
+
 const ann = PlayerId.person(1)
 const bob = PlayerId.person(2)
 const cy = PlayerId.person(3)
@@ -648,12 +651,11 @@ const some_secrets = Secrets { card: :walk(:red, 7), bet: "red gold", seed: 1 }
 const other_secrets = Secrets { card: :walk(:blue, 9), bet: "black green", seed: 2 }
 
 // Every other card that ann gets is her secret one, and the rest go through all the kinds.
-fn deck_hiding(secret: cards.Card) -> List<cards.Card> {
+fn race_hiding(secret: cards.Card) -> Race {
   shown = [cards.Card.pin, :stretch, :release, :walk_any(6)]
-  anns = List.filled_by(39, at => if at % 2 == 0 { secret } else { shown[at / 2 % 4] })
-  bobs = luck.shuffled_deck()
-  draws = List.filled_by(68, at => if at % 2 == 0 { anns[5 + at / 2] } else { bobs[5 + at / 2] })
-  draws.reversed() + bobs[..5] + anns[..5]
+  anns =
+    List.filled_by(rigged.cards_each, at => if at % 2 == 0 { secret } else { shown[at / 2 % 4] })
+  rigged.race_giving(anns, random_cards())
 }
 
 // Ann does all that anybody does, but she discards her secret card where she might have played it.
@@ -677,7 +679,7 @@ fn overheard(secrets: Secrets, actions: [(Who, Action)]) -> List<Message> {
   reseed(1)
   var room = room_for_two()
   room.hear(ann, "start")
-  room.current().race = Race(2, deck_hiding(secrets.card))
+  room.current().race = race_hiding(secrets.card)
   _ = room.take_messages()
   room.join(cy, "cy")
   room.hear(bob, "back red blue")
@@ -758,11 +760,10 @@ test "a bot that has no move, or whose best is too fine, discards after its usua
 // Returns its bet and what a watcher hears, at each tenth of a second until the results.
 fn watch_bot(own_seed: Int, seed: Int) -> List<Text> {
   reseed(own_seed)
-  own = luck.shuffled_deck()
+  own = random_cards()
   reseed(seed)
-  (anns, anns_bet) = (luck.shuffled_deck(), luck.random_bet())
-  draws = List.filled_by(68, at => if at % 2 == 0 { own[5 + at / 2] } else { anns[5 + at / 2] })
-  var room = room_with_bot_to_play(Race(2, draws.reversed() + anns[..5] + own[..5]))
+  (anns, anns_bet) = (random_cards(), luck.random_bet())
+  var room = room_with_bot_to_play(rigged.race_giving(own, anns))
   room.join(cy, "cy")
   room.hear(ann, "back {anns_bet.first.name} {anns_bet.second.name}")
 
@@ -889,7 +890,7 @@ fn Room.changed_rows(edit self, id: PlayerId) -> List<Text> {
 fn room_after(turns: [Text], spare: [cards.Card]) -> Room {
   needed = turns.map(line => {
     some(:play(move)) = commands.parse(line) else panic("it's a move")
-    cards.deck().first_where(card => card.allows(move)) else panic("there's a card for it")
+    rigged.card_for(move)
   })
 
   var room = room_for_two()
