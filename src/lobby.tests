@@ -1,3 +1,30 @@
+import ./actions { Action }
+
+// A link of 1 Mbit/s carries twice this much in a second.
+const slow_reader_bytes = 62_500
+
+type Stranger = Int where 0 <= it <= 3
+type StrangerAction = Action where it is :join | :leave | :start | :back | :discard
+type BotAction = Action where it is :add_bot | :dismiss(:bot1) | :start | :back_and_discard
+
+// `inside` has the ticket of each stranger who's in the attic. The others can only try to join.
+fn Lobby.act(edit self, edit tx: Tx, edit inside: Map<Int, Ticket>, who: Stranger, action: Action) {
+  ticket = inside.get(who) else {
+    if action is not :join { return }
+    inside[who] = @join(edit tx, "attic", Name("inquisitive{who}")) catch _ { return }
+    return
+  }
+
+  match action {
+    :join => {}
+    :leave => {
+      @leave(edit tx, ticket)
+      inside.swap_remove(who)
+    }
+    else => for line in action.lines() { @hear(edit tx, ticket, line) }
+  }
+}
+
 test "an outbox stops growing at its limit" {
   var outbox = Outbox {}
   for _ in 0..100 { outbox.add("x".repeat(1_000)) }
@@ -58,33 +85,8 @@ test "nobody who joins later inherits the seat, or the secrets, of someone who l
   expect said.contains("! You're watching") and not said.contains("Your cards")
 }
 
-type Stranger = Int where 0 <= it <= 3
-type Deed = come | go | start | back | discard
-
-fn Lobby.act(edit self, edit tx: Tx, edit inside: Map<Int, Ticket>, who: Stranger, deed: Deed) {
-  ticket = inside.get(who) else {
-    if deed is not :come { return }
-    inside[who] = @join(edit tx, "attic", Name("inquisitive{who}")) catch _ { return }
-    return
-  }
-
-  match deed {
-    :come => {}
-    :go => {
-      @leave(edit tx, ticket)
-      inside.swap_remove(who)
-    }
-    :start => @hear(edit tx, ticket, "start")
-    :back => @hear(edit tx, ticket, "back red gold")
-    :discard => @hear(edit tx, ticket, "discard 1")
-  }
-}
-
-// A link of 1 Mbit/s carries twice this much in a second.
-const slow_reader_bytes = 62_500
-
 test "whatever strangers do over and over, a slow reader can keep up with it" (
-  routine: [(Stranger, Deed); 8],
+  routine: [(Stranger, StrangerAction); 8],
 ) {
   var lobby = Lobby {}, tx = Tx.for_test(), inside = Map<Int, Ticket>()
   ann = lobby.join(edit tx, "attic", "ann")
@@ -96,7 +98,7 @@ test "whatever strangers do over and over, a slow reader can keep up with it" (
 
     // No time passes here, so this is faster than any network.
     for _ in 0..1_000 {
-      for (who, deed) in routine { lobby.act(edit tx, edit inside, who, deed) }
+      for (who, action) in routine { lobby.act(edit tx, edit inside, who, action) }
     }
 
     outbox = lobby.take_outbox(ann.connection)
@@ -104,26 +106,17 @@ test "whatever strangers do over and over, a slow reader can keep up with it" (
   }
 }
 
-type Order = add_bot | dismiss | start | play
-
-test "nor can a stranger outrun a slow reader with bots" (routine: [Order; 6]) {
-  var lobby = Lobby {}, tx = Tx.for_test()
+test "whatever a stranger does with bots, a slow reader can keep up with it" (
+  routine: [BotAction; 6],
+) {
+  var lobby = Lobby {}, tx = Tx.for_test(), inside = Map<Int, Ticket>()
   ann = lobby.join(edit tx, "attic", "ann")
-  stranger = lobby.join(edit tx, "attic", "inquisitive")
+  inside[0] = lobby.join(edit tx, "attic", "inquisitive")
   for pause in [0s, 2m, 2m, 1s, 1s, 10s, 10s] {
     _ = tasks.sleep(pause)
     lobby.hurry(edit tx, "attic")
     for _ in 0..500 {
-      for order in routine {
-        lines: List<Str> = match order {
-          :add_bot => ["bot"]
-          :dismiss => ["dismiss bot1"]
-          :start => ["start"]
-          :play => ["back red gold", "discard 1"]
-        }
-
-        for line in lines { lobby.hear(edit tx, stranger, line) }
-      }
+      for action in routine { lobby.act(edit tx, edit inside, 0, action) }
     }
 
     outbox = lobby.take_outbox(ann.connection)

@@ -1,5 +1,6 @@
 import random
 import tasks
+import ./actions { Action, repeated }
 import ./rigged
 
 // Makes the same draws whenever it has the same seed.
@@ -145,7 +146,7 @@ test "someone who comes late watches, and races next time" {
 }
 
 // Deals a race, and returns the order of its turns.
-fn Room.begin_race(edit self) -> List<PlayerId> {
+fn Room.deal_race(edit self) -> List<PlayerId> {
   @hear(@people()[0].id, "start")
   @current().racers.map(racer => racer.id)
 }
@@ -162,7 +163,7 @@ fn Room.finish_race(edit self) {
 }
 
 fn Room.race_through(edit self) -> List<PlayerId> {
-  order = @begin_race()
+  order = @deal_race()
   @finish_race()
   order
 }
@@ -191,7 +192,7 @@ test "somebody who joins afresh for each race doesn't take the first turn" {
   for round in 0..4 {
     id = if rejoiner == :is_a_bot { bot1 } else { PlayerId.person(3 + round) }
     if id is :bot(_) { room.hear(ann, "bot") } else { room.join(id, "cy") }
-    expect room.begin_race() == if round % 2 == 0 { [ann, bob, id] } else { [bob, id, ann] }
+    expect room.deal_race() == if round % 2 == 0 { [ann, bob, id] } else { [bob, id, ann] }
     if rejoiner == :quits_in_the_race { room.leave(id) }
     room.finish_race()
     if rejoiner == :quits_afterward { room.leave(id) }
@@ -201,7 +202,7 @@ test "somebody who joins afresh for each race doesn't take the first turn" {
 
 test "somebody who joins in a race has waited less than the racer who went first in it" {
   var room = room_for_two()
-  expect room.begin_race() == [ann, bob]
+  expect room.deal_race() == [ann, bob]
   room.join(cy, "cy")
   room.finish_race()
   for order in [[bob, cy, ann], [ann, bob, cy], [cy, ann, bob], [bob, cy, ann]] {
@@ -215,41 +216,32 @@ test "players who all join before the first race go first in that order" {
   for first in [ann, bob, cy, ann] { expect room.race_through()[0] == first }
 }
 
-type Visit = arrive | depart(u8) | add_bot | dismiss(u8) | race
+type SeatAction = Action where it is :join | :leave | :add_bot | :dismiss(_) | :start
 
-// A race stays on until the next, or until a bot is added or dismissed. Says whether it dealt one.
-fn Room.visit(edit self, visit: Visit, newcomer: PlayerId) -> Bool {
+// Has `newcomer` join, or else has one of the people act, and says whether that dealt a race. A
+// race stays on until the next, or until a bot is added or dismissed.
+fn Room.act_on_seats(edit self, choice: u8, action: SeatAction, newcomer: PlayerId) -> Bool {
   _ = tasks.sleep(2s)  // so that the room is never too busy
-  if visit is :arrive {
-    @join(newcomer, Name("p{newcomer.connection()}")) catch :room_full {}
-    return false
-  }
-
   people = @people()
-  host = people.first() else return false
-  if visit is :depart(choice) {
-    @leave(people[Int(choice) % people.size].id)
+  if action == :join {
+    @act(newcomer, action)
+    expect @is_here(newcomer) or people.size == 5
+  } else if not people.is_empty() {
+    if action != :leave { @finish_race() }
+    @act(people[Int(choice) % people.size].id, action)
     if @is_empty() { self = Room() }
-    return false
   }
 
-  @finish_race()
-  @hear(host.id, match visit {
-    :add_bot => "bot"
-    :dismiss(choice) => "dismiss bot{choice % 4 + 1}"
-    else => "start"
-  })
-
-  @game is not none
+  action is not :join | :leave and @game is not none
 }
 
 test "whoever comes and goes, the first turn goes to whoever has waited longest for it" (
-  visits: List<Visit>,
+  steps: List<(u8, SeatAction)>,
 ) {
   var room = room_for_two()
   var arrivals: List<PlayerId> = [ann, bob], queue: List<PlayerId> = [ann, bob]
-  for at, visit in visits {
-    is_dealt = room.visit(visit, PlayerId.person(3 + at))
+  for at, (choice, action) in repeated(steps) {
+    is_dealt = room.act_on_seats(choice, action, PlayerId.person(3 + at))
     arrivals.retain(id => room.is_here(id))
     queue.retain(id => room.is_here(id))
     for player in room.players {
@@ -268,13 +260,17 @@ test "whoever comes and goes, the first turn goes to whoever has waited longest 
 }
 
 test "whatever others do over and over, a player who stays goes first in any five races" (
-  opening: [Visit; 4],
-  routine: [Visit; 4],
+  opening: [(u8, SeatAction); 4],
+  routine: [(u8, SeatAction); 4],
 ) {
-  var room = room_for_two(), races_since_first = Map<PlayerId, Int>(), visits = opening.list()
-  for _ in 0..8 { visits.extend(routine.list() + [Visit.race]) }
-  for at, visit in visits {
-    is_dealt = room.visit(visit, PlayerId.person(3 + at))
+  var room = room_for_two(), races_since_first = Map<PlayerId, Int>(), steps = opening.list()
+  for _ in 0..8 {
+    steps.extend(routine)
+    steps.push((0, :start))
+  }
+
+  for at, (choice, action) in steps {
+    is_dealt = room.act_on_seats(choice, action, PlayerId.person(3 + at))
     races_since_first.retain((id, _) => room.is_here(id))
     if not is_dealt { continue }
     for player in room.players { races_since_first.increment(player.id) }
@@ -362,7 +358,18 @@ test "a stand-in may back any two ants, whether its racer has left or run out of
 }
 
 type Who = Int where 1 <= it <= 3
-type Action = join | leave | start | back | look | exact | play_card(u8, u8) | discard | wait
+
+// What people do in and around a race, where there are no bots.
+type RaceAction = Action
+  where it is :leave
+    | :stall
+    | :play_card(_, _)
+    | :start
+    | :back
+    | :discard_second
+    | :look
+    | :exact
+    | :mistype
 
 // Returns a line that uses one of the seat's cards, though perhaps in a way that's refused.
 fn line_for(race: Race, seat: Int, card_choice: u8, choice: u8) -> Text {
@@ -378,40 +385,42 @@ fn line_for(race: Race, seat: Int, card_choice: u8, choice: u8) -> Text {
   }
 }
 
+// Somebody who isn't here tries to join, whatever the action is.
 fn Room.act(edit self, id: PlayerId, action: Action) {
   if not @is_here(id) {
-    @join(id, Name.of("p{id.connection()}") else panic("it's a name")) catch _ {}
+    is_full = @people().size == 5
+    @join(id, Name("p{id.connection()}")) catch refusal {
+      expect (refusal == :room_full) == is_full
+    }
+
     return
   }
 
   match action {
-    :join => @hear(id, "join again")
+    :join => {}
     :leave => @leave(id)
-    :start => @hear(id, "start")
-    :back => @hear(id, "back green black")
-    :look => @hear(id, "look")
-    :exact => @hear(id, "exact")
-    :discard => @hear(id, "discard 2")
-    :play_card(card, choice) => {
-      game = @game else return
-      line = line_for(game.race, game.seat_of(id) else return, card, choice)
-      @hear(id, line)
-    }
-    :wait => {
+    :wait(seconds) => @pass_time(seconds)
+    :stall => {
       _ = tasks.sleep(time_to_move)
       @hurry()
     }
+    :play_card(at, how) => {
+      game = @game else return
+      line = line_for(game.race, game.seat_of(id) else return, at, how)
+      @hear(id, line)
+    }
+    else => for line in action.lines() { @hear(id, line) }
   }
 }
 
 test "whatever players do, a race only waits for someone who's here, and then ends" (
   seed: u8,
-  actions: List<(Who, Action)>,
+  actions: List<(Who, RaceAction)>,
 ) {
   reseed(seed)
   var room = room_for_two()
   _ = room.reply(ann, "start")
-  for (number, action) in actions {
+  for (number, action) in repeated(actions) {
     room.act(PlayerId.person(number), action)
     expect room.take_messages().all(message => room.is_here(message.to))
     game = room.game else continue
@@ -435,10 +444,10 @@ fn announced_win(said: Str, name: Str) -> Int {
 }
 
 test "whatever players do, their sugar is just what the results have announced" (
-  actions: List<(Who, Action)>,
+  actions: List<(Who, RaceAction)>,
 ) {
   var room = racing_room(), won = Map<PlayerId, Int>(), ids = [ann, bob, cy]
-  for (number, action) in actions + List.filled(7, (Who(1), Action.wait)) {
+  for (number, action) in repeated(actions) + List.filled(7, (Who(1), RaceAction(:stall))) {
     id = ids[number - 1]
     room.act(id, action)
 
@@ -507,11 +516,11 @@ test "whoever leaves or is away, the results give each racer just what they're p
 }
 
 test "whatever players do, only a turn's beginning gives anybody more time" (
-  actions: List<(Who, Action)>,
+  actions: List<(Who, RaceAction)>,
 ) {
   var room = room_for_two()
   room.hear(ann, "start")
-  for (number, action) in actions {
+  for (number, action) in repeated(actions) {
     before = room.game else return
     _ = tasks.sleep(1s)
     room.act(PlayerId.person(number), action)
@@ -675,7 +684,7 @@ fn is_result(text: Str) -> Bool {
 }
 
 // Returns all that bob and a watcher hear before the results.
-fn overheard(secrets: Secrets, actions: [(Who, Action)]) -> List<Message> {
+fn overheard(secrets: Secrets, actions: [(Who, RaceAction)]) -> List<Message> {
   reseed(1)
   var room = room_for_two()
   room.hear(ann, "start")
@@ -697,32 +706,32 @@ fn overheard(secrets: Secrets, actions: [(Who, Action)]) -> List<Message> {
 
 test "what the others hear doesn't depend on a player's cards or bet" (
   backs_first: Bool,
-  actions: List<(Who, Action)>,
+  actions: List<(Who, RaceAction)>,
 ) {
-  var all = List<(Who, Action)>()
+  var all = List<(Who, RaceAction)>()
   if backs_first { all.push((1, :back)) }
-  all.extend(actions)
+  all.extend(repeated(actions))
   expect overheard(some_secrets, all) == overheard(other_secrets, all)
 }
 
 // Generated runs seldom get this far.
 test "nor does it in a long race, in which she makes every kind of move, and then leaves" {
-  opening = each(Action.back, :wait)
-  var actions: List<(Who, Action)> = [(1, opening)]
+  opening = each<RaceAction>(:back, :stall)
+  var actions: List<(Who, RaceAction)> = [(1, opening)]
   for round in 0..30 {
     (card, choice) = (u8(round % 3), u8(round + 1))
-    actions.extend([(1, :play_card(card, choice)), (1, :look), (1, :back), (1, :discard)])
+    actions.extend([(1, :play_card(card, choice)), (1, :look), (1, :back), (1, :discard_second)])
     actions.extend([
       (2, :look),
       (3, :look),
       (3, :exact),
-      (2, if round == 9 { :wait } else { :discard }),
+      (2, if round == 9 { :stall } else { :discard_second }),
     ])
-    if round == 19 { actions.push((3, :wait)) }
+    if round == 19 { actions.push((3, :stall)) }
   }
 
   actions.push((1, :leave))
-  for _ in 0..10 { actions.push((2, :discard)) }
+  for _ in 0..10 { actions.push((2, :discard_second)) }
   heard = overheard(some_secrets, actions)
   expect heard == overheard(other_secrets, actions)
   for deed in ["walks", "pins", "stretches", "releases", "discards", "has run out", "leaves"] {
@@ -793,9 +802,10 @@ test "a bot's bet, moves and pauses don't depend on anybody else's cards or bet,
 }
 
 type Person = Int where 0 <= it <= 5
-type BotNumber = Int where 1 <= it <= 4
-type Seconds = Int where 0 <= it <= 130
-type Event = come | go | add_bot | dismiss(BotNumber) | start | play | pass(Seconds)
+type BotCount = Int where 1 <= it <= 4
+
+type BotAction = Action
+  where it is :join | :leave | :add_bot | :dismiss(_) | :start | :back_and_discard | :wait(_)
 
 // Lets time go by as the lobby does, and expects each bot to act once its second is up.
 fn Room.pass_time(edit self, seconds: Int) {
@@ -812,30 +822,9 @@ fn Room.pass_time(edit self, seconds: Int) {
   }
 }
 
-fn Room.happen(edit self, id: PlayerId, event: Event) {
-  if not @is_here(id) {
-    is_full = @people().size == 5
-    @join(id, Name("p{id.connection()}")) catch refusal {
-      expect (refusal == :room_full) == is_full
-    }
-
-    return
-  }
-
-  match event {
-    :come => {}
-    :go => if id != ann { @leave(id) }
-    :add_bot => @hear(id, "bot")
-    :dismiss(number) => @hear(id, "dismiss bot{number}")
-    :start => @hear(id, "start")
-    :play => for line in ["back red gold", "discard 1"] { @hear(id, line) }
-    :pass(seconds) => @pass_time(seconds)
-  }
-}
-
 test "whatever people do with bots, they keep their seats and sugar, and bots keep to the rules" (
-  bots: BotNumber,
-  events: List<(Person, Event)>,
+  bots: BotCount,
+  actions: List<(Person, BotAction)>,
 ) {
   var room = Room(), won = Map<PlayerId, Int>()
   var ids = List.filled_by(6, at => PlayerId.person(at + 1))
@@ -843,12 +832,14 @@ test "whatever people do with bots, they keep their seats and sugar, and bots ke
   for _ in 0..bots { room.hear(ann, "bot") }
 
   // Five people can each miss two turns, and bots take a second for each of the 78 cards.
-  ending = [(Person(0), Event.start)].list() + List.filled(10, (Person(0), Event.pass(130)))
-  for (person, event) in events + ending {
+  var ending: List<(Person, BotAction)> = [(0, :start)]
+  ending.grow_by(10, (0, :wait(130)))
+  for (person, action) in repeated(actions) + ending {
     (id, before, was_racing) = (ids[person], room.people(), room.game is not none)
-    room.happen(id, event)
+    if id == ann and action == :leave { continue }  // She keeps the room going.
+    room.act(id, action)
     if not room.is_here(id) { ids[person] = PlayerId.person(id.connection() + 6) }
-    expect before.all(player => room.is_here(player.id) or (player.id == id and event == :go))
+    expect before.all(player => room.is_here(player.id) or (player.id == id and action == :leave))
     if not was_racing and room.game is not none {
       expect before.all(player => room.current().seat_of(player.id) is not none)
       expect room.players.size == room.current().racers.size
