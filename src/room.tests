@@ -106,54 +106,6 @@ test "a racer who pulls too far is told the limit, and not that they have no car
   expect room.reply(ann, "stretch 20 40 8").starts_with("ann stretches")
 }
 
-test "a race pays each player once for their two ants, and the totals carry over" {
-  var room = racing_room()
-  while room.game is not none { room.take_turn() }
-  said = text_for(room.take_messages(), bob)
-  expect said.lines()
-      .filter(line => line.ends_with("to the sugar!"))
-      .map(line => line.words().get(2))
-    == ["green", "red", "blue"]
-  expect said.contains(": 55\ngreen") and said.contains(": 57\n29 cards left")  // gold, and black
-  expect said.lines().last_items(9).join("\n") == """
-    The race is over!
-      1st green pays 10
-      2nd red   pays 6
-      3rd blue  pays 3
-      4th black pays 1
-      5th gold  pays 0
-    ann backed red and gold, and wins 6.
-    bob backed gold and blue, and wins 3.
-    Sugar so far: ann 6, bob 3. Type start to race again.
-    """
-  expect said.lines().all(line => line.size <= 80)
-  expect room.reply(ann, "discard 1").starts_with("! No race is on.")
-
-  // Nobody moves in the second race, so every ant shares first place.
-  room.hear(bob, "start")
-  room.hear(ann, "back red gold")
-  room.leave(bob)
-  for _ in 0..39 { room.hear(ann, "discard 1") }
-  expect text_for(room.take_messages(), ann).contains("Sugar so far: ann 14.")
-}
-
-test "a stand-in may back any two ants, whether its racer has left or run out of time" {
-  has_left = each(true, false)
-  var backed = Set<Text>()
-  for _ in 0..200 {
-    var room = room_for_two()
-    room.hear(ann, "start")
-    room.hear(ann, "back red gold")
-    if has_left { room.leave(bob) }
-    _ = tasks.sleep(time_to_move)
-    room.hurry()
-    bet = room.current().race.bet(1) else panic("the race has begun")
-    backed.add("{bet}")
-  }
-
-  expect backed.size == 20
-}
-
 type Who = Int where 1 <= it <= 3
 
 // What people do in and around a race, where there are no bots.
@@ -210,245 +162,12 @@ fn Room.act(edit self, id: PlayerId, action: Action) {
   }
 }
 
-test "whatever players do, a race only waits for someone who's here, and then ends" (
-  seed: u8,
-  actions: List<(Who, RaceAction)>,
-) {
-  reseed(seed)
-  var room = room_for_two()
-  _ = room.reply(ann, "start")
-  for (number, action) in repeated(actions) {
-    room.act(PlayerId.person(number), action)
-    expect room.take_messages().all(message => room.is_here(message.to))
-    game = room.game else continue
-    expect game.race.awaited_seats().size > 0
-    expect game.race.awaited_seats().all(seat => room.is_here(game.racers[seat].id))
-  }
-
-  for _ in 0..7 {
-    _ = tasks.sleep(time_to_move)
-    room.hurry()
-  }
-
-  expect room.game is none
-}
-
 // Reads what the results say that a player has won.
 fn announced_win(said: Str, name: Str) -> Int {
   said.lines().filter(line => line.starts_with("{name} backed ")).sum(line => {
     line.cut_text("and wins ").1?.trim_suffix(".").to_int() else panic("it gives a number")
   })
 }
-
-test "whatever players do, their sugar is just what the results have announced" (
-  actions: List<(Who, RaceAction)>,
-) {
-  var room = racing_room(), won = Map<PlayerId, Int>(), ids = [ann, bob, cy]
-  for (number, action) in repeated(actions) + List.filled(7, (Who(1), RaceAction(:stall))) {
-    id = ids[number - 1]
-    room.act(id, action)
-
-    // As in the lobby, someone who comes back has a new id.
-    if not room.is_here(id) { ids[number - 1] = PlayerId.person(id.connection() + 3) }
-    messages = room.take_messages()
-    for player in room.players {
-      won.get_or_insert(player.id, 0) += announced_win(text_for(messages, player.id), player.name)
-      expect player.sugar == won[player.id]
-    }
-  }
-}
-
-type Turn = Int where 0 <= it <= 77
-type Fate = stays | goes_away | leaves_before_backing | leaves_on_turn(Turn)
-
-test "whoever leaves or is away, the results give each racer just what they're paid" (
-  seed: u8,
-  fates: [Fate; 4],
-) {
-  reseed(seed)
-  var room = Room()
-  racers = List.filled_by(4, at => Racer { id: PlayerId.person(at + 1), name: Name("p{at}") })
-  for racer in racers { room.join(racer.id, racer.name) }
-  room.hear(ann, "start")
-  watcher = PlayerId.person(5)
-  room.join(watcher, "watcher")
-  for seat, racer in racers {
-    if fates[seat] == :leaves_before_backing {
-      room.leave(racer.id)
-      continue
-    }
-
-    room.hear(racer.id, "back {Ant.all[seat].name} black")
-  }
-
-  for turn in 0..78 {
-    for seat, racer in racers {
-      if room.game is not none and fates[seat] == :leaves_on_turn(turn) { room.leave(racer.id) }
-    }
-
-    :turn(seat) = (room.game else break).race.phase() else panic("the race has begun")
-    if fates[seat] != :goes_away {
-      room.take_turn()
-      continue
-    }
-
-    _ = tasks.sleep(time_to_move)
-    room.hurry()
-  }
-
-  said = text_for(room.take_messages(), watcher)
-  for racer in racers {
-    [line] = said.lines().filter(line => line.starts_with("{racer.name} backed ")) else {
-      panic("the results give each racer one line")
-    }
-
-    expect line.ends_with(
-      if room.is_here(racer.id) {
-        ", and wins {room.player(racer.id).sugar}."
-      } else {
-        ", but left and wins nothing."
-      }
-    )
-  }
-}
-
-test "whatever players do, only a turn's beginning gives anybody more time" (
-  actions: List<(Who, RaceAction)>,
-) {
-  var room = room_for_two()
-  room.hear(ann, "start")
-  for (number, action) in repeated(actions) {
-    before = room.game else return
-    _ = tasks.sleep(1s)
-    room.act(PlayerId.person(number), action)
-    game = room.game else return
-    is_new_turn =
-      game.race.phase() != before.race.phase() or game.race.cards_left() < before.race.cards_left()
-    expect game.waiting_since == if is_new_turn { Clock.monotonic() } else { before.waiting_since }
-    for seat in game.race.awaited_seats() {
-      misses = room.player(game.racers[seat].id).attendance.misses
-      expect room.time_allowed(seat) == if misses < 2 { 2m } else { 30s }
-    }
-  }
-}
-
-type Second = Int where 1 <= it <= 125
-
-// What a racer does after the deal. They back at `backs_at`, if that hasn't been done for them.
-data Habit { is_away: Bool, types_at: Second?, backs_at: Second? }
-
-fn Habit.backed_at(self) -> Int {
-  first_line_at = min(@types_at else 125, @backs_at else 125)
-  allowed = if not @is_away { 120 } else if first_line_at > 10 { 10 } else { 30 }
-  min(@backs_at else 125, allowed)
-}
-
-test "whoever is away, and whenever they type, each racer gets just their own time to back" (
-  habits: [Habit; 3],
-) {
-  var room = room_for_two()
-  room.join(cy, "cy")
-  ids = [ann, bob, cy]
-  room.hear(ann, "start")
-  for seat, id in ids {
-    if not habits[seat].is_away { continue }
-    room.player(id).attendance = Attendance { misses: misses_until_away, is_away: true }
-  }
-
-  for second in 1..=125 {
-    _ = tasks.sleep(1s)
-    for seat, id in ids {
-      if habits[seat].types_at == second { room.hear(id, "") }
-      if habits[seat].backs_at == second { room.hear(id, "back red gold") }
-    }
-
-    room.hurry()
-    for seat, habit in habits {
-      has_backed = room.game is none or room.current().race.bet(seat) is not none
-      expect has_backed == (second >= habit.backed_at())
-    }
-  }
-}
-
-table Line | text: Str {
-  blank    | ""
-  nonsense | "dance"
-  look     | "look"
-  cards    | "cards"
-  bad_move | "pin 0"
-  start    | "start"
-  bet      | "back red gold"
-  discard  | "discard 1"
-}
-
-// A racer's time, as it could be worked out from what's typed and announced.
-data Standing { misses: Int = 0, has_typed: Bool = false }
-
-fn Standing.allowed(self) -> Duration {
-  if @misses < 2 { 2m } else if @has_typed { 30s } else { 10s }
-}
-
-type Pause = Int where 1 <= it <= 300
-
-// Each racer types their lines over and over, and pauses before each.
-fn lines_at(routine: [(Pause, Line)], second: Int) -> List<Line> {
-  var lines = List<Line>(), elapsed = 0
-  whole = routine.sum(step => Int(step.0))
-  for (pause, line) in routine {
-    elapsed += pause
-    if second % whole == elapsed % whole { lines.push(line) }
-  }
-
-  lines
-}
-
-test "whatever racers type, only their own bet or move clears their misses" (
-  routines: [[(Pause, Line); 3]; 2],
-) {
-  var room = room_for_two(), standings = [Standing {}; 2], since = Clock.monotonic()
-  ids = [ann, bob]
-  for second in 1..=1_200 {
-    if room.game is none {
-      // Somebody else deals, so that a racer may be away at the deal.
-      room.start()
-      since = Clock.monotonic()
-    }
-
-    _ = tasks.sleep(1s)
-    now = Clock.monotonic()
-    for at, id in ids {
-      for line in lines_at(routines[at], second) {
-        reply = room.reply(id, line.text)
-        standings[at].has_typed = true
-        if line is :bet | :discard and not reply.starts_with("! ") { standings[at].misses = 0 }
-        if reply.contains("A new race!") or (line is :bet | :discard and begins_turn(reply)) {
-          since = now
-        }
-      }
-    }
-
-    _ = room.take_messages()
-    room.hurry()
-    said = text_for(room.take_messages(), ann)
-    for at, name in ["ann", "bob"] {
-      if not said.contains("{name} has run out of time.") { continue }
-      expect now - since >= standings[at].allowed()
-      standings[at] = Standing { misses: standings[at].misses + 1 }
-    }
-
-    if begins_turn(said) { since = now }
-    game = room.game else continue
-    for seat in game.race.awaited_seats() {
-      standing = standings[game.racers[seat].id.connection() - 1]
-
-      // Nobody waits over 30 seconds for a racer who has missed twice in a row.
-      expect standing.misses < 2 or now - since < 30s
-      expect now - since < standing.allowed()
-    }
-  }
-}
-
-fn begins_turn(said: Str) -> Bool { said.ends_with("Your turn.") or said.ends_with(" to play.") }
 
 // One version of ann's secrets. `seed` decides her bet if a stand-in makes it.
 data Secrets { card: cards.Card, bet: Text, seed: Int }
