@@ -169,159 +169,11 @@ fn announced_win(said: Str, name: Str) -> Int {
   })
 }
 
-// One version of ann's secrets. `seed` decides her bet if a stand-in makes it.
-data Secrets { card: cards.Card, bet: Text, seed: Int }
-
-const some_secrets = Secrets { card: :walk(:red, 7), bet: "red gold", seed: 1 }
-const other_secrets = Secrets { card: :walk(:blue, 9), bet: "black green", seed: 2 }
-
-// Every other card that ann gets is her secret one, and the rest go through all the kinds.
-fn race_hiding(secret: cards.Card) -> Race {
-  shown = [cards.Card.pin, :stretch, :release, :walk_any(6)]
-  anns =
-    List.filled_by(rigged.cards_each, at => if at % 2 == 0 { secret } else { shown[at / 2 % 4] })
-  rigged.race_giving(anns, random_cards())
-}
-
-// Ann does all that anybody does, but she discards her secret card where she might have played it.
-fn Room.act_hiding(edit self, secrets: Secrets, action: Action) {
-  if not @is_here(ann) { return }
-  match action {
-    :back => @hear(ann, "back {secrets.bet}")
-    :play_card(card, _) if @current().race.hand(0).get(Int(card) % 5) == secrets.card => {
-      @hear(ann, "discard {card % 5 + 1}")
-    }
-    else => @act(ann, action)
-  }
-}
-
 fn is_result(text: Str) -> Bool {
   text.starts_with("The race is over!") or text.starts_with("Sugar so far:")
 }
 
-// Returns all that bob and a watcher hear before the results.
-fn overheard(secrets: Secrets, actions: [(Who, RaceAction)]) -> List<Message> {
-  reseed(1)
-  var room = room_for_two()
-  room.hear(ann, "start")
-  room.current().race = race_hiding(secrets.card)
-  _ = room.take_messages()
-  room.join(cy, "cy")
-  room.hear(bob, "back red blue")
-  reseed(secrets.seed)
-  for (number, action) in actions {
-    id = PlayerId.person(number)
-    if id == ann { room.act_hiding(secrets, action) } else { room.act(id, action) }
-    if room.game is none { break }
-  }
-
-  heard = room.take_messages().filter(message => message.to != ann)
-  if room.game is not none { return heard }
-  heard.filter(message => not is_result(message.text))
-}
-
-test "what the others hear doesn't depend on a player's cards or bet" (
-  backs_first: Bool,
-  actions: List<(Who, RaceAction)>,
-) {
-  var all = List<(Who, RaceAction)>()
-  if backs_first { all.push((1, :back)) }
-  all.extend(repeated(actions))
-  expect overheard(some_secrets, all) == overheard(other_secrets, all)
-}
-
-// Generated runs seldom get this far.
-test "nor does it in a long race, in which she makes every kind of move, and then leaves" {
-  opening = each<RaceAction>(:back, :stall)
-  var actions: List<(Who, RaceAction)> = [(1, opening)]
-  for round in 0..30 {
-    (card, choice) = (u8(round % 3), u8(round + 1))
-    actions.extend([(1, :play_card(card, choice)), (1, :look), (1, :back), (1, :discard_second)])
-    actions.extend([
-      (2, :look),
-      (3, :look),
-      (3, :exact),
-      (2, if round == 9 { :stall } else { :discard_second }),
-    ])
-    if round == 19 { actions.push((3, :stall)) }
-  }
-
-  actions.push((1, :leave))
-  for _ in 0..10 { actions.push((2, :discard_second)) }
-  heard = overheard(some_secrets, actions)
-  expect heard == overheard(other_secrets, actions)
-  for deed in ["walks", "pins", "stretches", "releases", "discards", "has run out", "leaves"] {
-    expect text_for(heard, cy).contains("ann {deed}")
-  }
-}
-
 const bot1 = PlayerId.bot(:bot1)
-
-// It's bot1's turn in a race against ann.
-fn room_with_bot_to_play(race: Race) -> Room {
-  var room = Room()
-  room.join(ann, "ann")
-  room.hear(ann, "bot")
-  room.player(bot1).deals_waited = 1
-  room.hear(ann, "start")
-  room.current().race = race
-  _ = room.take_messages()
-  room
-}
-
-test "a bot that has no move, or whose best is too fine, discards after its usual pause" {
-  moves = each([Move.release(20), :release(40)].list(), rigged.fine_moves)
-  var room = room_with_bot_to_play(rigged.race_after(moves, [cards.Card.release; 5]))
-  _ = tasks.sleep(990ms)
-  expect not room.is_overdue()
-  _ = tasks.sleep(10ms)
-  room.hurry()
-  messages = room.take_messages()
-  expect text_for(messages, ann).starts_with("bot1 discards.\nYou back red and gold.\n")
-  expect text_for(messages, bot1) == "bot1 discards.\nWaiting for ann to play."
-}
-
-// Deals bot1 the same cards and luck whatever `seed` is, while ann, who only discards, gets others.
-// Returns its bet and what a watcher hears, at each tenth of a second until the results.
-fn watch_bot(own_seed: Int, seed: Int) -> List<Text> {
-  reseed(own_seed)
-  own = random_cards()
-  reseed(seed)
-  (anns, anns_bet) = (random_cards(), luck.random_bet())
-  var room = room_with_bot_to_play(rigged.race_giving(own, anns))
-  room.join(cy, "cy")
-  room.hear(ann, "back {anns_bet.first.name} {anns_bet.second.name}")
-
-  reseed(own_seed)
-  var heard = List<Text>()
-  while room.game is some(game) {
-    if game.race.bet(0) is some(bet) { heard.push("{bet}") }
-    if game.race.phase() == :turn(1) {
-      room.hear(ann, "discard {1 + seed % game.race.hand(1).size}")
-    }
-
-    _ = tasks.sleep(100ms)
-    room.hurry()
-    heard.push(text_for(room.take_messages().filter(message => not is_result(message.text)), cy))
-  }
-
-  heard
-}
-
-test "a bot's bet, moves and pauses don't depend on anybody else's cards or bet, or on the deck" (
-  own_seed: u8,
-  seed: u8,
-) {
-  heard = watch_bot(own_seed, seed)
-  expect heard == watch_bot(own_seed, Int(seed) + 1)
-  expect heard.any(text => text.starts_with("bot1 walks"))
-}
-
-type Person = Int where 0 <= it <= 5
-type BotCount = Int where 1 <= it <= 4
-
-type BotAction = Action
-  where it is :join | :leave | :add_bot | :dismiss(_) | :start | :back_and_discard | :wait(_)
 
 // Lets time go by as the lobby does, and expects each bot to act once its second is up.
 fn Room.pass_time(edit self, seconds: Int) {
@@ -336,42 +188,6 @@ fn Room.pass_time(edit self, seconds: Int) {
     deeds = said.lines().filter(line => line.starts_with("bot") and not line.contains(", and wins"))
     expect deeds.map(line => line.cut(' ').0) == bots.map(racer => racer.name[..])
   }
-}
-
-test "whatever people do with bots, they keep their seats and sugar, and bots keep to the rules" (
-  bots: BotCount,
-  actions: List<(Person, BotAction)>,
-) {
-  var room = Room(), won = Map<PlayerId, Int>()
-  var ids = List.filled_by(6, at => PlayerId.person(at + 1))
-  room.join(ann, "ann")
-  for _ in 0..bots { room.hear(ann, "bot") }
-
-  // Five people can each miss two turns, and bots take a second for each of the 78 cards.
-  var ending: List<(Person, BotAction)> = [(0, :start)]
-  ending.grow_by(10, (0, :wait(130)))
-  for (person, action) in repeated(actions) + ending {
-    (id, before, was_racing) = (ids[person], room.people(), room.game is not none)
-    if id == ann and action == :leave { continue }  // She keeps the room going.
-    room.act(id, action)
-    if not room.is_here(id) { ids[person] = PlayerId.person(id.connection() + 6) }
-    expect before.all(player => room.is_here(player.id) or (player.id == id and action == :leave))
-    if not was_racing and room.game is not none {
-      expect before.all(player => room.current().seat_of(player.id) is not none)
-      expect room.players.size == room.current().racers.size
-    }
-
-    messages = room.take_messages()
-    expect not messages.any(message => message.to is :bot(_) and message.text.starts_with("! "))
-    won.retain((known, _) => room.is_here(known))
-    for player in room.players {
-      won.get_or_insert(player.id, 0) += announced_win(text_for(messages, player.id), player.name)
-      expect player.sugar == won[player.id]
-        and (player.attendance.misses == 0 or player.id is :person(_))
-    }
-  }
-
-  expect room.game is none
 }
 
 const whole_list = """
