@@ -12,7 +12,8 @@ import ./report
 import ./rope { Ant, Snag }
 import ./silence { Reprieve }
 
-part room/joining, room/bots, room/dealing, room/turns, room/clocks, room/misses, room/paying
+part room/joining, room/bots, room/dealing, room/turns, room/looking
+part room/clocks, room/misses, room/paying
 part secrecy, proofs/secrecy
 
 // A connection's number is never used again, so nobody inherits the seat of one who left.
@@ -96,16 +97,6 @@ fn Game.seat_of(self, id: PlayerId) -> Int? { @racers.find_where(racer => racer.
 
 fn Game.names(self) -> List<Text> { @racers.map(racer => racer.name) }
 
-fn Game.status(self) -> Text {
-  report.waiting_for(@names(), @race.awaited_seats(), @race.phase())
-}
-
-fn Game.secrets(self, seat: Int) -> Text { report.secrets(@race.hand(seat), @race.bet(seat)) }
-
-fn Game.still_to_come(self, asker: PlayerId) -> Text {
-  report.still_to_come(@race.still_to_come(@seat_of(asker)))
-}
-
 // Acts on a line that a player typed, or tells them alone why not.
 pub fn Room.hear(edit self, id: PlayerId, line: Str) {
   // Nothing but `answer` acts on a command, so what's proved of that holds for the line.
@@ -188,14 +179,4 @@ fn Room.obey(edit self, id: PlayerId, command: Command) {
 fn Room.seat_of(self, id: PlayerId) -> Int {
   game = @game else fail Refusal.no_race
   game.seat_of(id) else fail Refusal.only_watching
-}
-
-fn Room.look(edit self, id: PlayerId) {
-  game = @game else return @tell(id, "{@roll_call()} {Refusal.no_race.reason}")
-  var lines: List<Text> = [
-    report.board(game.race.rope, game.race.home, game.race.cards_left()),
-    game.status(),
-  ]
-  if game.seat_of(id) is some(seat) { lines.push(game.secrets(seat)) }
-  @tell(id, lines.join("\n"))
 }
