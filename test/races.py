@@ -6,19 +6,17 @@ unlimited fractions, and a move has to be refused as too fine just when the mode
 Before each, `cards` has to give the tally that its player could have kept on paper.
 """
 import asyncio
-import os
 import random
 import re
-import resource
-import subprocess
 from collections import Counter
 from fractions import Fraction
+
+from harness import Player, run_with_server
 
 ANTS = ["red", "gold", "green", "blue", "black"]
 PRIZES = [10, 6, 3, 1, 0]
 DECK = Counter(f"walk {ant} {steps}" for ant in ANTS for steps in (7, 7, 9, 9, 9, 11, 11, 13))
 DECK.update({"walk ANY 6": 8, "pin": 8, "stretch": 14, "release": 8})
-PORT = int(os.environ["PORT"])
 ROOM_SIZES = [2, 3, 4, 5] * 140 + [5] * 8  # 2,000 players, which is all that the server takes
 
 
@@ -67,19 +65,6 @@ class Rope:
         is_legal = moved != marks and moved == sorted(set(moved))
         after = Rope(dict(zip(moved, self.pins.values())), self.ants)
         return f"stretch {left} {right} {pull}", after if is_legal else None
-
-
-class Player:
-    async def join(self, name, room):
-        self.name = name
-        self.reader, self.writer = await asyncio.open_connection("127.0.0.1", PORT)
-        await self.ask(f"join {name} {room}")
-        return self
-
-    async def ask(self, line):
-        """Returns all that's arrived by the end of the reply, which a bad `pin` marks."""
-        self.writer.write(f"{line}\npin\n".encode())
-        return (await self.reader.readuntil(b"as in: pin 30\n")).decode().rsplit("! Name a mark", 1)[0]
 
 
 def read_positions(text):
@@ -147,26 +132,17 @@ async def race(number, players):
 async def play_all():
     rooms = []
     for number, size in enumerate(ROOM_SIZES):
-        rooms.append([await Player().join(f"p{seat}", f"room{number}") for seat in range(size)])
+        rooms.append([await Player(f"p{seat}").join(f"room{number}") for seat in range(size)])
 
-    reader, writer = await asyncio.open_connection("127.0.0.1", PORT)
-    assert await reader.read() == b"! The server is full. Goodbye.\n"
-    writer.close()
+    latecomer = Player("latecomer")
+    assert await latecomer.read_until_closed() == "! The server is full. Goodbye.\n"
+    latecomer.close()
 
     turns, too_fine = zip(*await asyncio.gather(*(race(*room) for room in enumerate(rooms))))
     print(f"{len(rooms)} races, {sum(turns)} turns, {sum(too_fine)} moves refused as too fine")
     for players in rooms:
         for player in players:
-            player.writer.close()
+            player.close()
 
 
-_, most_files = resource.getrlimit(resource.RLIMIT_NOFILE)
-resource.setrlimit(resource.RLIMIT_NOFILE, (min(most_files, 8192), most_files))
-command = [os.environ["PROGRAM"], "--listen", f"127.0.0.1:{PORT}"]
-with subprocess.Popen(command, stdout=subprocess.PIPE) as server:
-    try:
-        assert server.stdout.readline().startswith(b"listening on")
-        asyncio.run(asyncio.wait_for(play_all(), 300))
-    finally:
-        server.terminate()
-    assert server.wait(10) == 0
+run_with_server(play_all, 300)
