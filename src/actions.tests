@@ -20,6 +20,7 @@ pub type Action =
   | mistype
   | add_bot
   | dismiss(BotId)
+  | dismiss_bot1  // A test that narrowed `dismiss` to one bot would seldom draw it.
 
 // What's typed for an action, where that doesn't depend on the race.
 pub fn Action.lines(self) -> List<Text> {
@@ -34,6 +35,7 @@ pub fn Action.lines(self) -> List<Text> {
     :mistype => ["join again"]
     :add_bot => ["bot"]
     :dismiss(bot) => ["dismiss {bot.name}"]
+    :dismiss_bot1 => Action.dismiss(:bot1).lines()
     :join | :leave | :wait(_) | :stall | :play_card(_, _) => panic("its driver has to do that")
   }
 }

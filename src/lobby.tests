@@ -5,7 +5,7 @@ const slow_reader_bytes = 62_500
 
 type Stranger = Int where 0 <= it <= 3
 type StrangerAction = Action where it is :join | :leave | :start | :back | :discard
-type BotAction = Action where it is :add_bot | :dismiss(:bot1) | :start | :back_and_discard
+type BotAction = Action where it is :add_bot | :dismiss_bot1 | :start | :back_and_discard
 
 // `inside` has the ticket of each stranger who's in the attic. The others can only try to join.
 fn Lobby.act(edit self, edit tx: Tx, edit inside: Map<Int, Ticket>, who: Stranger, action: Action) {
