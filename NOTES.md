@@ -34,7 +34,7 @@ These are the ones that neither SPEC.md nor README.md gives.
 - A room holds five people, whatever bots it has. Someone who joins during a race watches it, and plays in the next.
 - A room takes at most 10 joins in any 10 seconds, and adding a bot counts as one. Another is refused as busy, unless the room is full or the name is taken, and its connection stays open. Refused joins don't count, and a room that empties forgets its count.
 - A racer who leaves or is disconnected can't return to that race. Their turns are discards, their name stays taken until it ends, and the results show their bet with "but left and wins nothing".
-- A race goes on while any person is in the room, even one who's watching or away. It ends when the last person leaves.
+- A race goes on while any person is in the room, even one who's watching or away. When the last person leaves, the bots and the race go too.
 
 **Connections**
 - Before a client has joined, `help` also says how to join. Any line that isn't blank, `help`, `quit` or a well-formed `join` is refused, and they can keep trying. No room hears of it or counts it.
